@@ -1,0 +1,59 @@
+// A worksheet card, and what the duplicator does to it.
+import ./effect { Effect }
+
+pub const darkest_ink = 5
+
+pub type Ink = Int where 1 <= it <= darkest_ink
+pub data Line { effect: Effect, ink: Ink }
+
+// `lines` runs from the top of the card down. An original is generation 0.
+pub data Card { title: Text, lines: List<Line>, generation: Size = 0 }
+
+// No line is fainter than the one at `at`, and every line below it is darker.
+pub spec fn is_faintest(lines: [Line], at: Int) -> Bool {
+  0 <= at < lines.size
+    and every above in 0..at { lines[above].ink >= lines[at].ink }
+    and every below in at + 1..lines.size { lines[below].ink > lines[at].ink }
+}
+
+// Returns the position of the line that a copy loses, or none for a blank card.
+pub fn Card.faintest(self) -> Size? {
+  claim (result is none) == @lines.is_empty()
+  claim if result is some(at) { is_faintest(@lines, at) }
+
+  if @lines.is_empty() { return none }
+  var found = 0
+  for at, line in @lines {
+    invariant 0 <= found < @lines.size and found <= at
+    invariant at == 0 or is_faintest(@lines[..at], found)
+
+    if line.ink <= @lines[found].ink { found = at }
+  }
+
+  found
+}
+
+// Returns what the duplicator makes of this card, or none for a blank card.
+pub fn Card.duplicate(self) -> Card? {
+  claim (result is none) == @lines.is_empty()
+  claim if result is some(made) { made.title == @title and made.generation == @generation + 1 }
+  claim if result is some(made) {
+    every at in 0..@lines.size {
+      if is_faintest(@lines, at) { made.lines == @lines[..at] + @lines[at + 1..] }
+    }
+  }
+
+  // The duplicator takes one line, never invents one, and spares a line if any other is fainter.
+  claim if result is some(made) {
+    made.lines.size == @lines.size - 1
+      and every line in made.lines { @lines.has(line) }
+      and every line in @lines {
+        if @lines.any(other => other.ink < line.ink) { made.lines.has(line) }
+      }
+  }
+
+  lost = try @faintest()
+  var lines = copy @lines
+  lines.remove(lost)
+  Card { title: @title, lines, generation: @generation + 1 }
+}

@@ -1,0 +1,11 @@
+// The screen on which cards are copied.
+import extra/tui { Frame }
+import ./app { App }
+import ./paint
+
+pub fn draw(edit frame: Frame, state: App) {
+  paint.header(edit frame, "The copy room")
+  paint.card_row(edit frame, 5, state.deck, state.selected)
+  if state.deck[state.selected].duplicate() is some(made) { paint.card(edit frame, 26, 14, made) }
+  paint.key_help(edit frame, [("←→", "card"), ("q", "quit")])
+}
