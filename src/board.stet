@@ -1,0 +1,115 @@
+// How the class is doing, and how a card's lines change that.
+import ./card { Line }
+import ./effect { Effect, Subject }
+
+// A number for each subject, in the order of `Subject.all`.
+pub type BySubject = [Size; 3]
+
+// `draws` counts the cards that are owed to the hand once a card has resolved.
+pub data Board {
+  taught: BySubject = [0; 3],
+  noise: Size = 0,
+  periods: Size = 0,
+  prep: Size = 0,
+  draws: Size = 0,
+}
+
+// What becomes of a line when its turn comes.
+pub type Reach = once | twice | skipped
+
+pub data Step { effect: Effect, reach: Reach, before: Board, after: Board }
+
+// The rules stop every number on the board at 0.
+fn reduced(value: Size, by: Size) -> Size { max(value - by, 0) }
+
+pub spec fn is_no_worse(now: Board, was: Board) -> Bool {
+  now.taught[0] >= was.taught[0]
+    and now.taught[1] >= was.taught[1]
+    and now.taught[2] >= was.taught[2]
+    and now.noise <= was.noise
+    and now.periods >= was.periods
+    and now.prep >= was.prep
+    and now.draws >= was.draws
+}
+
+fn Board.after_effect(self, effect: Effect) -> Board {
+  // The red marks are honest: only a drawback can hurt, and a drawback never helps.
+  claim if effect.is_drawback() { is_no_worse(self, result) } else { is_no_worse(result, self) }
+
+  var next = self
+  match effect {
+    :teach(subject, amount) => next.taught[Int(subject)] += reduced(amount, @noise)
+    :muddle(subject, amount) => next.taught[Int(subject)] = reduced(@taught[Int(subject)], amount)
+    :hush(amount) => next.noise = reduced(@noise, amount)
+    :noise => next.noise += 1
+    :extra_period => next.periods += 1
+    :overrun => next.periods = reduced(@periods, 1)
+    :extra_prep => next.prep += 1
+    :marking => next.prep = reduced(@prep, 1)
+    :draw => next.draws += 1
+    :next_twice | :stop | :stop_if_noisy => {}
+  }
+
+  next
+}
+
+fn Board.after_line(self, effect: Effect, reach: Reach) -> Board {
+  match reach {
+    :skipped => self
+    :once => @after_effect(effect)
+    :twice => @after_effect(effect).after_effect(effect)
+  }
+}
+
+table reach_below(reach: Reach, effect: Effect, is_noisy: Bool) -> Reach {
+  :skipped | _              | _    => :skipped
+  _        | :stop          | _    => :skipped
+  _        | :stop_if_noisy | true => :skipped
+  _        | :next_twice    | _    => :twice
+  _        | _              | _    => :once
+}
+
+// `step` starts where `above` left off, and only that line decides whether it's doubled or skipped.
+pub spec fn follows(step: Step, above: Step) -> Bool {
+  is_stopped = above.reach is :skipped
+    or above.effect is :stop
+    or (above.effect is :stop_if_noisy and above.after.noise > 0)
+  step.before == above.after
+    and (step.reach is :skipped) == is_stopped
+    and (step.reach is :twice) == (not is_stopped and above.effect is :next_twice)
+}
+
+// Plays the lines on a board, and returns what each of them did.
+pub fn resolve(lines: [Line], start: Board) -> List<Step> {
+  // There's a step for each line that's on the card, from top to bottom, and for nothing else.
+  claim result.size == lines.size
+  claim every at, step in result {
+    step.effect == lines[at].effect
+      and step.after == step.before.after_line(step.effect, step.reach)
+  }
+
+  claim if result.size > 0 { result[0].before == start and result[0].reach is :once }
+  claim every at in 1..result.size { follows(result[at], result[at - 1]) }
+
+  // Once its drawbacks have been bred away, a card can't set the class back.
+  claim if lines.all(line => not line.effect.is_drawback()) {
+    every step in result {
+      is_no_worse(step.after, start) and step.reach is not :skipped
+    }
+  }
+
+  var steps = List<Step>(), board = start, reach = Reach.once
+  for line in lines {
+    after = board.after_line(line.effect, reach)
+    steps.push(Step { effect: line.effect, reach, before: board, after })
+    board = after
+    reach = reach_below(reach, line.effect, after.noise > 0)
+  }
+
+  steps
+}
+
+// Returns the board that the lines leave behind.
+pub fn Board.after_card(self, lines: [Line]) -> Board {
+  resolve(lines, self).last()?.after else self
+}
