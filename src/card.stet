@@ -1,5 +1,6 @@
 // A worksheet card, and what the duplicator does to it.
 import ./effect { Effect }
+import ./refusal { Refusal }
 
 pub const darkest_ink = 5
 
@@ -56,4 +57,26 @@ pub fn Card.duplicate(self) -> Card? {
   var lines = copy @lines
   lines.remove(lost)
   Card { title: @title, lines, generation: @generation + 1 }
+}
+
+// Returns the card with one line a step darker.
+pub fn Card.retraced(self, at: Size) -> Card {
+  claim succeeds == (at < @lines.size and @lines[at].ink < darkest_ink)
+  claim if succeeds { is_retraced(result, self, at) }
+
+  line = @lines.get(at) else fail Refusal.no_such_line
+  ink = Ink.of(line.ink + 1) else fail Refusal.already_darkest
+  var darker = copy self
+  darker.lines[at].ink = ink
+  darker
+}
+
+pub spec fn is_retraced(now: Card, was: Card, chosen: Int) -> Bool {
+  now.title == was.title
+    and now.generation == was.generation
+    and now.lines.size == was.lines.size
+    and every at, line in now.lines {
+      line.effect == was.lines[at].effect
+        and line.ink == was.lines[at].ink + if at == chosen { 1 } else { 0 }
+    }
 }

@@ -1,13 +1,14 @@
 // A whole game: eight weeks of lessons, with a visit to the copy room between them.
 import random { Rng }
 import ./board { Board, BySubject }
-import ./card { Card }
+import ./card { Card, is_retraced }
 import ./goals { Week, weeks_in_term }
 import ./lesson { Lesson }
 import ./refusal { Refusal }
 import ./worksheets
 
 pub const weekly_prep = 6
+pub const smallest_deck = 10
 
 pub table Day | title: Str {
   monday      | "Monday"
@@ -18,7 +19,16 @@ pub table Day | title: Str {
 pub type Phase = teaching(Day, Lesson) | copying(prep: Size) | over
 
 // `next` ends a lesson or a visit to the copy room.
-pub type Move = play(in_hand: Size) | next
+pub type Move = play(in_hand: Size) | work(Job, in_deck: Size) | next
+
+// What can be done to a card in the copy room.
+pub type Job = retrace(line: Size) | duplicate | bin
+
+pub table cost(job: Job) -> Size {
+  :retrace(_) => 1
+  :duplicate  => 2
+  :bin        => 1
+}
 
 // `weeks` has the weeks whose lessons are over.
 pub type Term {
@@ -29,6 +39,7 @@ pub type Term {
   rng: Rng,
 }
   claim @weeks.size <= weeks_in_term and (@phase is :over) == (@weeks.size == weeks_in_term)
+  claim @deck.size >= smallest_deck
 
 pub fn Term.new(seed: u64) -> Term {
   var rng = random.new(seed)
@@ -51,6 +62,9 @@ pub fn Term.goal(self) -> BySubject {
 
 pub fn Term.stars(self) -> Int { @weeks.sum(week => week.stars()) }
 
+// The copy that the card at `at` would make. A blank card makes none.
+pub fn Term.preview(self, at: Size) -> Card? { (try @deck.get(at)).duplicate() }
+
 // How many lessons and visits to the copy room are still to end, counting the one that's under way.
 pub spec fn Term.stages_left(self) -> Int {
   stages_to_end_of_term = 4 * (weeks_in_term - @weeks.size)
@@ -58,6 +72,14 @@ pub spec fn Term.stages_left(self) -> Int {
     :copying(_) => stages_to_end_of_term
     :teaching(day, _) => stages_to_end_of_term - 1 - Int(day)
     :over => 0
+  }
+}
+
+spec fn can_do(job: Job, deck: [Card], at: Int) -> Bool {
+  0 <= at < deck.size and match job {
+    :retrace(line) => line < deck[at].lines.size and deck[at].lines[line].ink < card.darkest_ink
+    :duplicate => deck[at].lines.size > 0
+    :bin => deck.size > smallest_deck
   }
 }
 
@@ -73,8 +95,30 @@ pub fn Term.make(edit self, move: Move) {
     @stages_left() == (old self).stages_left()
   }
 
-  // Teaching never changes the deck.
-  claim @deck == old @deck
+  // Only a job changes the deck, and then only at the card that was chosen.
+  claim if move is not :work(..) { @deck == old @deck }
+  claim if succeeds and move is :work(:duplicate, at) {
+    (old self).preview(at) is some(shown)
+      and @deck == (old @deck)[..at + 1] + [shown] + (old @deck)[at + 1..]
+  }
+
+  claim if succeeds and move is :work(:bin, at) {
+    @deck == (old @deck)[..at] + (old @deck)[at + 1..]
+  }
+
+  claim if succeeds and move is :work(:retrace(line), at) {
+    @deck == (old @deck)[..at] + [@deck[at]] + (old @deck)[at + 1..]
+      and is_retraced(@deck[at], (old @deck)[at], line)
+  }
+
+  // A job is done just when it's possible and there's prep to pay for it, and it's paid for once.
+  claim if move is :work(job, at) {
+    succeeds == (old @phase is :copying(had) and had >= cost(job) and can_do(job, old @deck, at))
+  }
+
+  claim if succeeds and move is :work(job, _) {
+    old @phase is :copying(had) and @phase is :copying(left) and left == had - cost(job)
+  }
 
   // Friday's board goes on the record as it stood, and nothing else ever changes the record.
   claim if move is :next and old @phase is :teaching(:friday, last) {
@@ -85,12 +129,28 @@ pub fn Term.make(edit self, move: Move) {
 
   match move {
     :play(at) => @play(at)
+    :work(job, at) => @work(job, at)
     :next => @move_on()
   }
 }
 
 fn Term.play(edit self, at: Size) {
   if edit @phase is :teaching(_, current) { current.play(at) } else { fail Refusal.wrong_time }
+}
+
+// A copy goes into the deck just after its parent.
+fn Term.work(edit self, job: Job, at: Size) {
+  :copying(prep) = @phase else fail Refusal.wrong_time
+  if at >= @deck.size { fail Refusal.no_such_card }
+  left = Size.of(prep - cost(job)) else fail Refusal.not_enough_prep
+  match job {
+    :retrace(line) => @deck[at] = @deck[at].retraced(line)
+    :duplicate => @deck.insert(at + 1, @preview(at) else fail Refusal.blank_card)
+    :bin if @deck.size == smallest_deck => fail Refusal.deck_too_small
+    :bin => _ = @deck.remove(at)
+  }
+
+  @phase = :copying(left)
 }
 
 fn Term.move_on(edit self) {

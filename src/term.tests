@@ -49,3 +49,54 @@ test "a seed repeats its term, and another seed deals another" {
   expect Term.new(7).lesson().hand == Term.new(7).lesson().hand
   expect Term.new(7).lesson().hand != Term.new(8).lesson().hand
 }
+
+// The first card is faintest in its first line, and has a drawback that's one step darker.
+fn in_copy_room(prep: Size) -> Term {
+  var game = Term.new(1)
+  game.deck[0].lines = [
+    card.Line { effect: :teach(:reading, 3), ink: 2 },
+    card.Line { effect: :noise, ink: 3 },
+  ]
+  game.phase = :copying(prep)
+  game
+}
+
+fn labels(sheet: Card) -> List<Text> { sheet.lines.map(line => line.effect.label()) }
+
+test "retracing a good line up to a tie breeds away the drawback below it" {
+  var game = in_copy_room(4)
+  expect game.preview(0).map(made => labels(made)) == ["Noise +1"]
+  game.make(:work(:retrace(0), 0))
+  game.make(:work(:duplicate, 0))
+  expect labels(game.deck[0]) == ["Reading +3", "Noise +1"]
+  expect labels(game.deck[1]) == ["Reading +3"]
+  game.make(:work(:bin, 0))
+  expect labels(game.deck[0]) == ["Reading +3"] and game.deck.size == 10
+  expect game.phase is :copying(0)
+}
+
+test "each job says why it can't be done" {
+  var game = in_copy_room(7)
+  expect game.make(:work(:bin, 0)) fails :deck_too_small
+  expect game.make(:work(:duplicate, 10)) fails :no_such_card
+  expect game.make(:work(:retrace(2), 0)) fails :no_such_line
+  for _ in 0..2 { game.make(:work(:retrace(1), 0)) }
+  expect game.make(:work(:retrace(1), 0)) fails :already_darkest
+  game.deck[1].lines.clear()
+  expect game.make(:work(:duplicate, 1)) fails :blank_card
+  for _ in 0..2 { game.make(:work(:duplicate, 0)) }
+  expect game.make(:work(:duplicate, 0)) fails :not_enough_prep
+  game.make(:next)
+  expect game.make(:work(:bin, 0)) fails :wrong_time
+}
+
+test "next week's hands are dealt from the deck as it left the copy room" {
+  var game = in_copy_room(100)
+  for _ in 0..10 { game.make(:work(:duplicate, 0)) }
+  game.make(:work(:bin, 0))
+  for _ in 0..9 { game.make(:work(:bin, 10)) }
+  for _ in Day.all {
+    game.make(:next)
+    expect game.lesson().hand.map(sheet => labels(sheet)) == List.filled(5, ["Noise +1"])
+  }
+}
