@@ -10,7 +10,14 @@ import ./app { App }
 import ./view
 
 // Get through a school term with ten worksheets and a duplicator.
-data Options is cli.Cli {}
+data Options {
+  seed: u64?,  // play term number N, which is printed on its report card
+}
+
+Options is cli.Cli { seed as "--seed N" }
+
+// A term that's picked at random gets a number that's short enough to pass on.
+const random_seeds = 1_000_000
 
 // How long the program has to finish after a signal such as SIGTERM.
 const time_to_stop = 5s
@@ -30,8 +37,8 @@ fn run_on_screen(edit app: App) -> ui.Ending {
 }
 
 fn main() -> u8 {
-  _ = cli.read<Options>("purple") catch e { return cli.report(e) }
-  var app = App.new()
+  options = cli.read<Options>("purple") catch e { return cli.report(e) }
+  var app = App.new(options.seed else u64(Random.below(random_seeds)))
   ending = run_on_screen(edit app) catch e {
     return io.report(1, "purple: can't use the terminal: {e}")
   }

@@ -14,6 +14,7 @@ const desk: Color = :numbered(234)
 pub const plain = Style { color: :numbered(252), background: desk }
 pub const quiet = Style { color: :numbered(245), background: desk }
 pub const accent = Style { color: :numbered(183), background: desk, bold: true }
+pub const warning = Style { color: :numbered(210), background: desk }
 pub const gold = Style { color: :numbered(221), background: desk, bold: true }
 pub const paper = Style { color: :numbered(54), background: :numbered(230) }
 pub const red_pen = Style { ..paper, color: :numbered(160), bold: true }

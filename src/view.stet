@@ -2,6 +2,7 @@
 import extra/term_ui as ui
 import extra/tui { Frame }
 import ./app { App }
+import ./classroom
 import ./copy_room
 import ./paint { page_columns, page_rows }
 
@@ -26,6 +27,12 @@ fn draw(edit frame: Frame, state: App) {
 
   var page = Frame.new((page_columns, page_rows))
   paint.fill(edit page, 0, 0, page_columns, page_rows, paint.plain)
-  copy_room.draw(edit page, state)
+  match state.game.phase {
+    :teaching(day, current) => classroom.draw(edit page, state, day, current)
+    :copying(_) => copy_room.draw(edit page, state)
+    :over => paint.header(edit page, "End of term · ★ {state.game.stars()}")
+  }
+
+  page.put(2, page_rows - 2, state.notice, paint.gold)
   frame.put_frame((frame.columns - page_columns) / 2, (frame.rows - page_rows) / 2, page)
 }

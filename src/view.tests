@@ -1,25 +1,46 @@
 // A Session runs the view with no terminal.
 
+const left = "\x1b[D"
 const right = "\x1b[C"
 
-fn render(edit session: ui.Session, edit state: App) -> Text {
+// Types the keys, and returns the text on the screen.
+fn type_keys(edit state: App, keys: Str, size: (Int, Int) = (80, 24)) -> Text {
+  var session = ui.Session.new(size)
+  session.send_keys(keys, uses_alt: false)
   session.render((edit provider) => with ui.View = edit provider { show(edit state) }).text()
 }
 
 fn screen_after(keys: Str) -> Text {
-  var state = App.new(), session = ui.Session.new((80, 24))
-  session.send_keys(keys)
-  render(edit session, edit state)
+  var state = App.new(1)
+  type_keys(edit state, keys)
+}
+
+fn hand(state: App) -> List<Text> { state.cards().map(sheet => sheet.title) }
+
+test "Enter plays the selected card, and Left wraps around to the last" {
+  var state = App.new(1)
+  dealt = hand(state)
+  expect type_keys(edit state, left).contains("{dealt[4]} takes a period")
+  _ = type_keys(edit state, "\r")
+  expect hand(state)[..4] == dealt[..4] and not hand(state).has(dealt[4])
+}
+
+test "the bell ends a lesson, and Enter then starts the next" {
+  var state = App.new(1), screen = screen_after("")
+  expect screen.contains("Week 1 of 8 · Monday")
+  while not screen.contains("The bell rings!") { screen = type_keys(edit state, "\r") }
+  expect screen.contains("Monday") and screen.contains("Periods left 0")
+  expect type_keys(edit state, "\r").contains("Wednesday")
 }
 
 test "the selected card is shown beside its copy" {
-  expect screen_after("").count("Spelling Bee") == 2
-  expect screen_after(right).count("Times Tables") == 2
+  expect screen_after("nnn").count("Spelling Bee") == 2
+  expect screen_after("nnn{right}").count("Times Tables") == 2
 }
 
 test "a window of any size can be drawn, and one that's too small says so" (columns: u8, rows: u8) {
-  var state = App.new(), session = ui.Session.new((Int(columns), Int(rows)))
-  screen = render(edit session, edit state)
+  var state = App.new(1)
+  screen = type_keys(edit state, "", (Int(columns), Int(rows)))
   expect screen.contains("FADING PURPLE COPIES") == (columns >= 80 and rows >= 24)
   if 22 <= columns < 80 and rows >= 2 { expect screen.contains("at least 80 by 24") }
 }

@@ -29,9 +29,9 @@ fn main() {
   :started(child) = exec.start(program, options) else panic("it didn't start")
   terminal = Exec.stream(child, :input) else panic("it has no terminal")
   var screen = tui.Pane.new(80, 24, 0)
-  wait_for(terminal, edit screen, "Spelling Bee")
-  terminal.add("\x1b[D".bytes)
-  wait_for(terminal, edit screen, "Weather Chart")
+  wait_for(terminal, edit screen, "Monday")
+  terminal.add("n".bytes)
+  wait_for(terminal, edit screen, "Wednesday")
   terminal.add("q".bytes)
 
   // Read to the end, since it can't end while the terminal's buffer is full.

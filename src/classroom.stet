@@ -1,0 +1,140 @@
+// The screen on which hands are played: the chalkboard, the hand, and what a card would do.
+import extra/tui { Frame, Style }
+import ./app { App }
+import ./board { Board, BySubject, Step }
+import ./effect { Subject }
+import ./goals { Week, weeks_in_term }
+import ./lesson { Lesson }
+import ./paint
+import ./term { Day }
+
+const chalk = Style { color: :numbered(255), background: :numbered(22) }
+const yellow_chalk = Style { ..chalk, color: :numbered(227), bold: true }
+const pink_chalk = Style { ..chalk, color: :numbered(217), bold: true }
+const forecast_row = 16
+
+pub fn draw(edit frame: Frame, state: App, day: Day, current: Lesson) {
+  week = state.game.weeks.size + 1
+  paint.header(edit frame, "Week {week} of {weeks_in_term} · {day.title} · ★ {state.game.stars()}")
+  if current.is_over() {
+    chalkboard(edit frame, state.game.goal(), current.board, current.board)
+    paint.card_row(edit frame, 8, current.hand, state.selected)
+    reason = if current.board.periods == 0 { "The bell rings!" } else { "Your hand is empty." }
+    frame.put(2, forecast_row + 1, reason, paint.accent)
+    paint.key_help(edit frame, [("Enter", next_stage(day, week)), ("q", "quit")])
+    return
+  }
+
+  chosen = current.hand[state.selected]
+  opening = current.opening_board()
+  chalkboard(edit frame, state.game.goal(), current.board, opening.after_card(chosen.lines))
+  paint.card_row(edit frame, 8, current.hand, state.selected)
+  forecast(edit frame, chosen.title, board.resolve(chosen.lines, opening))
+  paint.key_help(edit frame, [
+    ("←→", "card"),
+    ("Enter", "play"),
+    ("n", "end lesson"),
+    ("q", "quit"),
+  ])
+}
+
+fn next_stage(day: Day, week: Int) -> Str {
+  match day {
+    :monday => "on to Wednesday"
+    :wednesday => "on to Friday"
+    :friday => if week == weeks_in_term { "open your report card" } else { "to the copy room" }
+  }
+}
+
+// `then` is the board as the selected card would leave it.
+fn chalkboard(edit frame: Frame, goal: BySubject, now: Board, then: Board) {
+  paint.fill(edit frame, 0, 2, paint.page_columns, 5, chalk)
+  frame.put(2, 2, "To teach by Friday", Style { ..chalk, underline: true })
+  week = Week { goal, taught: now.taught }
+  for at, subject in Subject.all {
+    row = 3 + at
+    frame.put(2, row, subject.title, chalk)
+    bar(edit frame, row, goal[at], now.taught[at], then.taught[at])
+    frame.put(35, row, "{"{now.taught[at]}".pad_start(2)}/{goal[at]}", chalk)
+    if week.has_star(subject) { frame.put(42, row, "★", yellow_chalk) }
+    change(edit frame, 44, row, then.taught[at] - now.taught[at], is_more_better: true)
+  }
+
+  frame.put(56, 3, "Periods left {now.periods}", chalk)
+  change(edit frame, 73, 3, then.periods - now.periods, is_more_better: true)
+  frame.put(56, 4, "Noise        {now.noise}", if now.noise > 0 { pink_chalk } else { chalk })
+  change(edit frame, 73, 4, then.noise - now.noise, is_more_better: false)
+  frame.put(56, 5, "Prep         {now.prep}", chalk)
+  change(edit frame, 73, 5, then.prep - now.prep, is_more_better: true)
+  frame.put(0, 6, "▄".repeat(paint.page_columns), Style { ..chalk, color: :numbered(137) })
+}
+
+// A bar has a cell for each point of its goal. What the card would add or wipe out is shaded.
+fn bar(edit frame: Frame, row: Int, goal: Size, now: Size, then: Size) {
+  for point in 0..goal {
+    (mark, style) = match (point < now, point < then) {
+      (true, true) => ("█", chalk)
+      (false, true) => ("▒", yellow_chalk)
+      (true, false) => ("▒", pink_chalk)
+      (false, false) => ("·", chalk)
+    }
+
+    frame.put(10 + point, row, mark, style)
+  }
+}
+
+fn change(edit frame: Frame, column: Int, row: Int, by: Int, is_more_better: Bool) {
+  if by == 0 { return }
+  style = if (by > 0) == is_more_better { yellow_chalk } else { pink_chalk }
+  frame.put(column, row, if by > 0 { "+{by}" } else { "{by}" }, style)
+}
+
+fn forecast(edit frame: Frame, title: Str, steps: [Step]) {
+  frame.put(2, forecast_row, "{title} takes a period. Then, from the top:", paint.accent)
+  if steps.is_empty() {
+    frame.put(4, forecast_row + 1, "The class stares at a blank sheet.", paint.quiet)
+  }
+
+  for at, step in steps {
+    style = if step.reach is :skipped {
+      paint.quiet
+    } else if step.effect.is_drawback() {
+      paint.warning
+    } else {
+      paint.plain
+    }
+
+    times = if step.reach is :twice { "twice: " } else { "" }
+    frame.put(
+      4,
+      forecast_row + 1 + at,
+      "{step.effect.label().pad_end(13)}{times}{outcome(step)}",
+      style,
+    )
+  }
+}
+
+fn outcome(step: Step) -> Text {
+  if step.reach is :skipped { return "never reached" }
+  was = step.before
+  now = step.after
+  match step.effect {
+    :teach(subject, _) | :muddle(subject, _) => {
+      is_drowned = step.effect is :teach(..) and was.noise > 0
+      reason = if is_drowned { ", over a noise of {was.noise}" } else { "" }
+      "{subject.title} {was.taught[Int(subject)]} → {now.taught[Int(subject)]}{reason}"
+    }
+    :hush(_) => "noise {was.noise} → {now.noise}"
+    :noise => "noise {was.noise} → {now.noise}, which weakens all later teaching"
+    :extra_period | :overrun => "periods left {was.periods} → {now.periods}"
+    :extra_prep | :marking => "prep for the copy room {was.prep} → {now.prep}"
+    :draw => "draw a card"
+    :next_twice => "the next line happens twice"
+    :stop => "the card stops here"
+    :stop_if_noisy => if was.noise > 0 {
+      "too noisy, so the card stops here"
+    } else {
+      "it's quiet, so carry on"
+    }
+  }
+}
