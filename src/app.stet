@@ -1,10 +1,15 @@
 // The state of the interface, and what each key does to it.
 import extra/tui { Key }
 import ./card { Card }
-import ./term { Move, Term }
+import ./term { Job, Move, Term }
 
-// `selected` is a position in `cards()`, and `notice` answers the last key.
-pub data App { game: Term, selected: Size = 0, notice: Text = "", has_quit: Bool = false }
+pub data App {
+  game: Term,
+  selected: Size = 0,  // a position in `cards()`
+  line: Size = 0,      // the line of that card that the pen is on
+  notice: Text = "",   // the answer to the last key
+  has_quit: Bool = false,
+}
 
 pub fn App.new(seed: u64) -> App { App { game: Term.new(seed) } }
 
@@ -21,7 +26,7 @@ pub fn App.press(edit self, key: Key) {
     :char('q') => @has_quit = true
     else => match @game.phase {
       :teaching(_, current) => @press_in_class(key, current.is_over())
-      :copying(_) => if key is :char('n') { @move_on() }
+      :copying(_) => @press_in_copy_room(key)
       :over => {}
     }
   }
@@ -35,13 +40,42 @@ fn App.press_in_class(edit self, key: Key, is_over: Bool) {
   }
 }
 
+fn App.press_in_copy_room(edit self, key: Key) {
+  match key {
+    :up => @step_line(-1)
+    :down => @step_line(1)
+    :char('r') => @work(:retrace(@line))
+    :char('c') => @work(:duplicate)
+    :char('b') => @work(:bin)
+    :char('n') => @move_on()
+    else => {}
+  }
+}
+
+fn App.work(edit self, job: Job) {
+  title = copy @cards()[@selected].title
+  if not @attempt(:work(job, @selected)) { return }
+  match job {
+    :retrace(_) => @notice = "You go over the line again, pressing hard."
+    :duplicate => @notice = "Ka-chunk! A cool, damp copy of {title} lands beside its parent."
+    :bin => (@notice, @line) = ("{title} goes in the bin.", 0)
+  }
+}
+
+fn App.select(edit self, at: Size) { (@selected, @line) = (at, 0) }
+
+fn App.step_line(edit self, by: Int) {
+  count = @cards()[@selected].lines.size
+  if count > 0 { @line = (@line + by).floor_mod(count) }
+}
+
 fn App.step_card(edit self, by: Int) {
   count = @cards().size
-  if count > 0 { @selected = (@selected + by).floor_mod(count) }
+  if count > 0 { @select((@selected + by).floor_mod(count)) }
 }
 
 fn App.move_on(edit self) {
-  if @attempt(:next) { @selected = 0 }
+  if @attempt(:next) { @select(0) }
 }
 
 // Makes the move and returns true, or else says why it's refused.
@@ -52,6 +86,6 @@ fn App.attempt(edit self, move: Move) -> Bool {
   }
 
   // The last card in the row may have just left it.
-  if @selected > 0 and @selected == @cards().size { @selected -= 1 }
+  if @selected > 0 and @selected == @cards().size { @select(@selected - 1) }
   true
 }

@@ -1,11 +1,89 @@
-// The screen on which cards are copied.
+// The screen between weeks: the deck, the duplicator, and a preview of the selected card's copy.
 import extra/tui { Frame }
 import ./app { App }
+import ./card { Card }
+import ./effect { Subject }
 import ./paint
+import ./term { Term, cost }
 
-pub fn draw(edit frame: Frame, state: App) {
-  paint.header(edit frame, "The copy room")
-  paint.card_row(edit frame, 5, state.game.deck, state.selected)
-  if state.game.preview(state.selected) is some(made) { paint.card(edit frame, 26, 14, made) }
-  paint.key_help(edit frame, [("←→", "card"), ("n", "next week"), ("q", "quit")])
+const deck_row = 5
+const bench_row = 13
+const preview_column = 24
+const notes_column = 43
+
+const duplicator: [Str; 6] = [
+  "  ╭───────────╮",
+  "  │           │ ╭─●",
+  "  │           ├─╯",
+  "╭─┴───────────┴─╮",
+  "│  DITTO-MATIC  ╞═══▷",
+  "╰─┬───────────┬─╯",
+]
+
+pub fn draw(edit frame: Frame, state: App, prep: Size) {
+  game = state.game
+  paint.header(edit frame, "After week {game.weeks.size} · The copy room · ★ {game.stars()}")
+  noticeboard(edit frame, game, prep)
+  paint.card_row(edit frame, deck_row, game.deck, state.selected, state.line)
+  machine(edit frame)
+  if game.preview(state.selected) is some(made) {
+    frame.put(preview_column + 4, bench_row, "Preview", paint.accent)
+    paint.card(edit frame, preview_column, bench_row + 1, made)
+  }
+
+  notes(edit frame, game.deck[state.selected], state.line)
+  paint.key_help(edit frame, [
+    ("←→", "card"),
+    ("↑↓", "line"),
+    ("r", "retrace"),
+    ("c", "copy"),
+    ("b", "bin"),
+    ("n", "next week"),
+  ])
+}
+
+fn noticeboard(edit frame: Frame, game: Term, prep: Size) {
+  last = game.weeks.last() else panic("the copy room only opens after a week")
+  frame.put(2, 2, "This week", paint.quiet)
+  frame.put(2, 3, "Next week", paint.quiet)
+  for at, subject in Subject.all {
+    column = 13 + 15 * at
+    frame.put(column, 2, "{subject.title} {last.taught[at]}/{last.goal[at]}", paint.plain)
+    if last.has_star(subject) { frame.append("★", paint.gold) }
+    frame.put(column, 3, "{subject.title} {game.goal()[at]}", paint.plain)
+  }
+
+  frame.put(60, 2, "Prep left {prep}", paint.gold)
+  frame.put(60, 3, "{game.deck.size} cards", paint.plain)
+}
+
+fn machine(edit frame: Frame) {
+  for down, part in duplicator { frame.put(2, bench_row + 1 + down, part, paint.plain) }
+  for down in 2..=3 { frame.put(6, bench_row + down, "░▒▓███▓▒░", paint.accent) }
+}
+
+// Says what the copy would lose and why, and what the selected line means.
+fn notes(edit frame: Frame, parent: Card, selected_line: Size) {
+  faintest = parent.faintest() else {
+    frame.put(notes_column, bench_row + 1, "Every line has faded from this one.", paint.plain)
+    return
+  }
+
+  lost = parent.lines[faintest]
+  is_tied = parent.lines.count(line => line.ink == lost.ink) > 1
+  frame.put(notes_column, bench_row, "The copy loses ", paint.plain)
+  frame.append(lost.effect.label(), paint.accent)
+  reason = if is_tied { "(the lowest of the faintest lines)" } else { "(the faintest line)" }
+  frame.put(notes_column, bench_row + 1, reason, paint.quiet)
+  if lost.effect.is_drawback() {
+    frame.put(notes_column, bench_row + 2, "That's a drawback. Good riddance!", paint.good)
+  } else {
+    frame.put(notes_column, bench_row + 2, "That's a good line!", paint.warning)
+  }
+
+  chosen = parent.lines[selected_line].effect
+  frame.put(notes_column, bench_row + 4, chosen.label(), paint.accent)
+  frame.put(notes_column, bench_row + 5, chosen.meaning(), paint.plain)
+  prices = "Prep: retrace {cost(:retrace(0))}, copy {cost(:duplicate)}, bin {cost(:bin)}"
+  frame.put(notes_column, bench_row + 7, prices, paint.quiet)
 }

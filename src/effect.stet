@@ -47,3 +47,18 @@ pub fn Effect.label(self) -> Text {
     :stop_if_noisy => "Quiet only"
   }
 }
+
+pub table Effect.meaning(self) -> Str {
+  :teach(..)     => "Teaches that much, less the noise."
+  :hush(_)       => "Lowers the noise."
+  :extra_period  => "Lets you play one more card."
+  :extra_prep    => "Buys more time in the copy room."
+  :draw          => "Draws a card into your hand."
+  :next_twice    => "The line just below happens twice."
+  :muddle(..)    => "Undoes some of this week's teaching."
+  :noise         => "Weakens every later teaching line."
+  :overrun       => "Runs over, and uses another period."
+  :marking       => "Marking eats into copy room time."
+  :stop          => "No line below it happens."
+  :stop_if_noisy => "With any noise, the card stops here."
+}

@@ -14,6 +14,7 @@ const desk: Color = :numbered(234)
 pub const plain = Style { color: :numbered(252), background: desk }
 pub const quiet = Style { color: :numbered(245), background: desk }
 pub const accent = Style { color: :numbered(183), background: desk, bold: true }
+pub const good = Style { color: :numbered(114), background: desk }
 pub const warning = Style { color: :numbered(210), background: desk }
 pub const gold = Style { color: :numbered(221), background: desk, bold: true }
 pub const paper = Style { color: :numbered(54), background: :numbered(230) }
@@ -80,11 +81,18 @@ fn card_line(edit frame: Frame, column: Int, row: Int, line: Line) {
 }
 
 // Draws as many cards as fit, around the selected one, and says below them how many more there are.
-pub fn card_row(edit frame: Frame, row: Int, cards: [Card], selected: Size) {
+// The pen points at line `pen` of the selected card.
+pub fn card_row(edit frame: Frame, row: Int, cards: [Card], selected: Size, pen: Size? = none) {
   first = max(min(selected - cards_in_view / 2, cards.size - cards_in_view), 0)
   end = min(first + cards_in_view, cards.size)
   for at in first..end {
     card(edit frame, (at - first) * card_columns, row, cards[at], at == selected)
+  }
+
+  if pen is some(line) and line < cards[selected].lines.size {
+    column = (selected - first) * card_columns
+    frame.put(column, row + 1 + line, ">", Style { ..red_pen, reverse: true })
+    frame.put(column + card_columns - 1, row + 1 + line, "<", Style { ..red_pen, reverse: true })
   }
 
   below = row + lines_on_card + 2

@@ -29,7 +29,7 @@ fn draw(edit frame: Frame, state: App) {
   paint.fill(edit page, 0, 0, page_columns, page_rows, paint.plain)
   match state.game.phase {
     :teaching(day, current) => classroom.draw(edit page, state, day, current)
-    :copying(_) => copy_room.draw(edit page, state)
+    :copying(prep) => copy_room.draw(edit page, state, prep)
     :over => paint.header(edit page, "End of term · ★ {state.game.stars()}")
   }
 

@@ -1,5 +1,6 @@
 // A Session runs the view with no terminal.
 
+const down = "\x1b[B"
 const left = "\x1b[D"
 const right = "\x1b[C"
 
@@ -36,6 +37,50 @@ test "the bell ends a lesson, and Enter then starts the next" {
 test "the selected card is shown beside its copy" {
   expect screen_after("nnn").count("Spelling Bee") == 2
   expect screen_after("nnn{right}").count("Times Tables") == 2
+}
+
+// Returns the text of the card whose top left corner is here, without its sides.
+fn card_at(screen: Str, column: Size, row: Size) -> List<Text> {
+  screen.lines()[row..row + 7].map(line => {
+    var text = ""
+    for char in line.char_list()[column + 1..column + 15] { text.push_char(char) }
+    text
+  })
+}
+
+type Prep = Int where 0 <= it <= 4
+
+test "the copy that lands on the desk looks just like its preview" (
+  seed: u64,
+  line: Prep,
+  retraces: Prep,
+) {
+  var state = App.new(seed)
+  before =
+    type_keys(edit state, "nnn{right.repeat(each(0..10))}{down.repeat(line)}{"r".repeat(retraces)}")
+  after = type_keys(edit state, "c")
+  position = after.lines()[5].char_list().find('╔') else panic("no card is selected")
+  expect card_at(after, position + 16, 5) == card_at(before, 24, 14)
+}
+
+test "retracing changes the preview, and the notes say what will go" {
+  var state = App.new(1)
+  expect type_keys(edit state, "nnn").contains("The copy loses Prep -1")
+  screen = type_keys(edit state, "{down.repeat(3)}r")
+  expect screen.contains("The copy loses Prep -1") and screen.contains("the lowest of the faintest")
+  expect type_keys(edit state, "r").contains("The copy loses Reading +3")
+  expect type_keys(edit state, "").contains("Prep left 4")
+}
+
+test "a job that's refused says why" {
+  expect screen_after("nnnb").contains("You need ten cards")
+  expect screen_after("nnncccc").contains("You haven't enough prep")
+}
+
+test "binning the last card selects the one before it" {
+  var state = App.new(1)
+  expect type_keys(edit state, "nnnc{left}b").contains("Weather Chart goes in the bin.")
+  expect state.selected == 9
 }
 
 test "a window of any size can be drawn, and one that's too small says so" (columns: u8, rows: u8) {
