@@ -32,6 +32,7 @@ pub table cost(job: Job) -> Size {
 
 // `weeks` has the weeks whose lessons are over.
 pub type Term {
+  pub readonly seed: u64,
   pub readonly deck: List<Card>,
   pub readonly weeks: List<Week>,
   pub readonly phase: Phase,
@@ -46,7 +47,7 @@ pub fn Term.new(seed: u64) -> Term {
   deck = worksheets.originals
   term_goals = goals.for_term(edit rng)
   phase = monday(deck, edit rng)
-  Term { deck, weeks: [], phase, goals: term_goals, rng }
+  Term { seed, deck, weeks: [], phase, goals: term_goals, rng }
 }
 
 fn monday(deck: [Card], edit rng: Rng) -> Phase {

@@ -5,6 +5,7 @@ import ./app { App }
 import ./classroom
 import ./copy_room
 import ./paint { page_columns, page_rows }
+import ./report_card
 
 pub fn show(edit state: App) {
   ui.intercept_keys(event => {
@@ -30,7 +31,7 @@ fn draw(edit frame: Frame, state: App) {
   match state.game.phase {
     :teaching(day, current) => classroom.draw(edit page, state, day, current)
     :copying(prep) => copy_room.draw(edit page, state, prep)
-    :over => paint.header(edit page, "End of term · ★ {state.game.stars()}")
+    :over => report_card.draw(edit page, state.game)
   }
 
   page.put(2, page_rows - 2, state.notice, paint.gold)

@@ -83,6 +83,31 @@ test "binning the last card selects the one before it" {
   expect state.selected == 9
 }
 
+test "the report card shows the goals that were met, and their grades" {
+  var state = App.new(5)
+  for _ in 0..8 {
+    for _ in 0..3 {
+      while state.game.phase is :teaching(_, current) and not current.is_over() {
+        state.press(:enter)
+      }
+
+      state.press(:enter)
+    }
+
+    if state.game.phase is :copying(_) { state.game.make(:next) }
+  }
+
+  rows = type_keys(edit state, "").lines().map(line => line.words().list().join(" "))
+  for at, title in ["Reading", "Sums", "Science"] {
+    marks = state.game.weeks.map(week => if week.taught[at] >= week.goal[at] { "★" } else { "·" })
+    expect rows[7 + at].starts_with("{title} {marks.join(" ")} ")
+  }
+
+  stars = rows[7..10].sum(row => row.count("★"))
+  expect stars > 0 and rows[12].starts_with("Goals met {stars} of 24")
+  expect rows[3].starts_with("REPORT CARD Term no. 5") and rows[16] == "Overall F"
+}
+
 test "a window of any size can be drawn, and one that's too small says so" (columns: u8, rows: u8) {
   var state = App.new(1)
   screen = type_keys(edit state, "", (Int(columns), Int(rows)))

@@ -1,0 +1,73 @@
+// The last screen.
+import extra/tui { Frame, Style }
+import ./effect { Subject }
+import ./paint { paper, red_pen }
+import ./report { Grade }
+import ./term { Term }
+import ./worksheets
+
+const left = 2
+const margin = left + 3
+const heading = Style { ..paper, bold: true }
+const star = Style { ..paper, color: :numbered(166), bold: true }
+
+table large_letter(mark: Grade) -> [Str; 3] {
+  :a_plus => ["▄▀▀▄  ▄ ", "█▄▄█ ▀█▀", "█  █    "]
+  :a      => ["▄▀▀▄", "█▄▄█", "█  █"]
+  :b      => ["█▀▀▄", "█▀▀▄", "█▄▄▀"]
+  :c      => ["▄▀▀▀", "█", "▀▄▄▄"]
+  :d      => ["█▀▀▄", "█  █", "█▄▄▀"]
+  :f      => ["█▀▀▀", "█▀▀", "█"]
+}
+
+pub fn draw(edit frame: Frame, game: Term) {
+  paint.header(edit frame, "End of term · ★ {game.stars()}")
+  paint.fill(edit frame, left, 2, 58, 19, paper)
+  frame.put(margin, 3, "REPORT CARD", heading)
+  number = "Term no. {game.seed}"
+  frame.put(left + 55 - number.size, 3, number, paper)
+  frame.put(margin, 4, "═".repeat(52), paper)
+  star_chart(edit frame, game)
+
+  mark = report.overall_grade(game.weeks)
+  on_offer = Subject.all.size * game.weeks.size
+  frame.put(margin, 12, "Goals met   {game.stars()} of {on_offer}", paper)
+  frame.put(
+    margin,
+    13,
+    "Copies      {game.deck.count(sheet => sheet.generation > 0)} of {game.deck.size} cards",
+    paper,
+  )
+  frame.put(
+    margin,
+    14,
+    "Drawbacks   {report.drawbacks(game.deck)}, from {report.drawbacks(worksheets.originals)} at the start",
+    paper,
+  )
+  frame.put(margin, 16, "Overall     {mark.letter}", heading)
+  for down, part in large_letter(mark) { frame.put(margin + 42, 12 + down, part, red_pen) }
+  frame.put(margin, 18, mark.remark, Style { ..red_pen, italic: true })
+  frame.put(margin + 34, 19, "— The Head Teacher", paper)
+
+  if report.best_worksheet(game.deck) is some(best) {
+    frame.put(63, 3, "Best worksheet", paint.accent)
+    paint.card(edit frame, 62, 4, best)
+  }
+
+  paint.key_help(edit frame, [("q", "quit")])
+}
+
+fn star_chart(edit frame: Frame, game: Term) {
+  frame.put(margin, 6, "Week", paper)
+  frame.put(margin + 42, 6, "Grade", paper)
+  for at in 0..game.weeks.size { frame.put(margin + 12 + 3 * at, 6, "{at + 1}", paper) }
+  for down, subject in Subject.all {
+    row = 7 + down
+    frame.put(margin, row, subject.title, heading)
+    for at, week in game.weeks {
+      frame.put(margin + 12 + 3 * at, row, if week.has_star(subject) { "★" } else { "·" }, star)
+    }
+
+    frame.put(margin + 42, row, report.subject_grade(game.weeks, subject).letter, red_pen)
+  }
+}
