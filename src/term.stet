@@ -44,7 +44,7 @@ pub type Term {
 
 pub fn Term.new(seed: u64) -> Term {
   var rng = random.new(seed)
-  deck = worksheets.originals
+  deck = worksheets.print(edit rng)
   term_goals = goals.for_term(edit rng)
   phase = monday(deck, edit rng)
   Term { seed, deck, weeks: [], phase, goals: term_goals, rng }

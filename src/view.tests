@@ -64,12 +64,13 @@ test "the copy that lands on the desk looks just like its preview" (
 }
 
 test "retracing changes the preview, and the notes say what will go" {
-  var state = App.new(1)
+  var state = App.new(1)  // Its Spelling Bee has inks 3, 3, 4 and 1.
   expect type_keys(edit state, "nnn").contains("The copy loses Prep -1")
-  screen = type_keys(edit state, "{down.repeat(3)}r")
+  screen = type_keys(edit state, "{down.repeat(3)}rr")
   expect screen.contains("The copy loses Prep -1") and screen.contains("the lowest of the faintest")
-  expect type_keys(edit state, "r").contains("The copy loses Reading +3")
-  expect type_keys(edit state, "").contains("Prep left 4")
+  expect type_keys(edit state, "r").contains("The copy loses Noise +1")
+  expect type_keys(edit state, "{down.repeat(2)}r").contains("The copy loses Reading +3")
+  expect type_keys(edit state, "").contains("Prep left 2")
 }
 
 test "a job that's refused says why" {

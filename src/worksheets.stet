@@ -1,6 +1,22 @@
 // The ten cards that the teacher starts with.
-import ./card { Card, Ink, Line }
+import random { Rng }
+import ./card { Card, Ink, Line, darkest_ink }
 import ./effect { Effect }
+
+// The originals come out a little differently each term, so a line's ink may be a step off. None is
+// printed in the darkest ink, so that a good line can always be retraced past a drawback.
+pub fn print(edit rng: Rng) -> List<Card> {
+  claim result.size == originals.size
+
+  var deck = originals
+  for edit sheet in deck {
+    for edit line in sheet.lines {
+      line.ink = rng.between(max(line.ink - 1, 1), min(line.ink + 1, darkest_ink - 1))
+    }
+  }
+
+  deck
+}
 
 fn worksheet(title: Str, lines: [(Ink, Effect)]) -> Card {
   Card { title, lines: lines.map(((ink, effect)) => Line { effect, ink }) }

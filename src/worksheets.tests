@@ -5,3 +5,30 @@ test "there are ten worksheets, and each has good lines and bad ones" {
     expect sheet.lines.count(line => not line.effect.is_drawback()) >= 1
   }
 }
+
+fn effects(deck: [Card]) -> List<List<Effect>> {
+  deck.map(sheet => sheet.lines.map(line => line.effect))
+}
+
+test "a printing changes only the ink" (seed: u64) {
+  var rng = random.new(seed)
+  deck = print(edit rng)
+  expect effects(deck) == effects(originals) and deck != originals
+}
+
+test "any card can be bred down to just its good lines" (seed: u64) {
+  var rng = random.new(seed)
+  for original in print(edit rng) {
+    var sheet = copy original
+    for at, line in original.lines {
+      if line.effect.is_drawback() { continue }
+      for _ in line.ink..darkest_ink { sheet = sheet.retraced(at) }
+    }
+
+    for _ in 0..original.lines.count(line => line.effect.is_drawback()) {
+      sheet = sheet.duplicate() else panic("the card was blank")
+    }
+
+    expect effects([sheet])[0] == effects([original])[0].filter(effect => not effect.is_drawback())
+  }
+}
