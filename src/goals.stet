@@ -8,13 +8,13 @@ pub const weeks_in_term = 8
 // Each week's three goals, before they're dealt out among the subjects.
 const demands: [BySubject; weeks_in_term] = [
   [3, 5, 7],
-  [4, 6, 8],
-  [5, 7, 10],
-  [6, 8, 12],
-  [7, 10, 13],
-  [8, 11, 15],
-  [9, 12, 17],
-  [11, 14, 18],
+  [5, 7, 9],
+  [7, 9, 10],
+  [8, 10, 12],
+  [10, 12, 14],
+  [11, 13, 15],
+  [12, 14, 16],
+  [13, 15, 18],
 ]
 
 pub fn for_term(edit rng: Rng) -> [BySubject; weeks_in_term] {

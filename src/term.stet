@@ -7,7 +7,7 @@ import ./lesson { Lesson }
 import ./refusal { Refusal }
 import ./worksheets
 
-pub const weekly_prep = 6
+pub const weekly_prep = 8
 pub const smallest_deck = 10
 
 pub table Day | title: Str {

@@ -38,7 +38,7 @@ test "Friday's prep goes to the copy room, and Monday starts clean" (seed: u64) 
   expect game.phase is :copying(given) and given == prep
   expect game.make(:play(0)) fails :wrong_time
   game.make(:next)
-  expect game.lesson().board == Board { periods: 3, prep: 6 }
+  expect game.lesson().board == Board { periods: 3, prep: 8 }
 }
 
 test "a goal that's met exactly earns its star, and a surplus doesn't make up for a miss" {

@@ -70,12 +70,12 @@ test "retracing changes the preview, and the notes say what will go" {
   expect screen.contains("The copy loses Prep -1") and screen.contains("the lowest of the faintest")
   expect type_keys(edit state, "r").contains("The copy loses Noise +1")
   expect type_keys(edit state, "{down.repeat(2)}r").contains("The copy loses Reading +3")
-  expect type_keys(edit state, "").contains("Prep left 2")
+  expect type_keys(edit state, "").contains("Prep left 4")
 }
 
 test "a job that's refused says why" {
   expect screen_after("nnnb").contains("You need ten cards")
-  expect screen_after("nnncccc").contains("You haven't enough prep")
+  expect screen_after("nnnccccc").contains("You haven't enough prep")
 }
 
 test "binning the last card selects the one before it" {
