@@ -3,8 +3,12 @@ import extra/tui { Key }
 import ./card { Card }
 import ./term { Job, Move, Term }
 
+// What takes the next key before the game does.
+pub type Prompt = help | confirm_quit | confirm_moving_on
+
 pub data App {
   game: Term,
+  prompt: Prompt? = none,
   selected: Size = 0,  // a position in `cards()`
   line: Size = 0,      // the line of that card that the pen is on
   notice: Text = "",   // the answer to the last key
@@ -20,34 +24,46 @@ pub fn App.cards(self) -> [Card] {
 
 pub fn App.press(edit self, key: Key) {
   @notice.clear()
+  if @prompt.take() is some(prompt) { return @answer(prompt, key) }
   match key {
     :left => @step_card(-1)
     :right => @step_card(1)
-    :char('q') => @has_quit = true
+    :char('?') => @prompt = :help
+    :char('q') => if @game.phase is :over { @has_quit = true } else { @prompt = :confirm_quit }
     else => match @game.phase {
       :teaching(_, current) => @press_in_class(key, current.is_over())
-      :copying(_) => @press_in_copy_room(key)
+      :copying(prep) => @press_in_copy_room(key, prep)
       :over => {}
     }
+  }
+}
+
+// Any key but y means no.
+fn App.answer(edit self, prompt: Prompt, key: Key) {
+  if key is not :char('y' | 'Y') { return }
+  match prompt {
+    :help => {}
+    :confirm_quit => @has_quit = true
+    :confirm_moving_on => @move_on()
   }
 }
 
 fn App.press_in_class(edit self, key: Key, is_over: Bool) {
   match key {
     :enter | :char(' ') => if is_over { @move_on() } else { _ = @attempt(:play(@selected)) }
-    :char('n') => @move_on()
+    :char('n') => if is_over { @move_on() } else { @prompt = :confirm_moving_on }
     else => {}
   }
 }
 
-fn App.press_in_copy_room(edit self, key: Key) {
+fn App.press_in_copy_room(edit self, key: Key, prep: Size) {
   match key {
     :up => @step_line(-1)
     :down => @step_line(1)
     :char('r') => @work(:retrace(@line))
     :char('c') => @work(:duplicate)
     :char('b') => @work(:bin)
-    :char('n') => @move_on()
+    :char('n') => if prep == 0 { @move_on() } else { @prompt = :confirm_moving_on }
     else => {}
   }
 }

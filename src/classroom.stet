@@ -21,7 +21,7 @@ pub fn draw(edit frame: Frame, state: App, day: Day, current: Lesson) {
     paint.card_row(edit frame, 8, current.hand, state.selected)
     reason = if current.board.periods == 0 { "The bell rings!" } else { "Your hand is empty." }
     frame.put(2, forecast_row + 1, reason, paint.accent)
-    paint.key_help(edit frame, [("Enter", next_stage(day, week)), ("q", "quit")])
+    paint.key_help(edit frame, [("Enter", next_stage(day, week)), ("?", "help"), ("q", "quit")])
     return
   }
 
@@ -34,6 +34,7 @@ pub fn draw(edit frame: Frame, state: App, day: Day, current: Lesson) {
     ("←→", "card"),
     ("Enter", "play"),
     ("n", "end lesson"),
+    ("?", "help"),
     ("q", "quit"),
   ])
 }

@@ -39,6 +39,7 @@ pub fn draw(edit frame: Frame, state: App, prep: Size) {
     ("c", "copy"),
     ("b", "bin"),
     ("n", "next week"),
+    ("?", "help"),
   ])
 }
 

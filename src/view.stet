@@ -1,9 +1,10 @@
 // Passes keys to the app, and draws its screen in the middle of the terminal.
 import extra/term_ui as ui
-import extra/tui { Frame }
+import extra/tui { Frame, Style }
 import ./app { App }
 import ./classroom
 import ./copy_room
+import ./help
 import ./paint { page_columns, page_rows }
 import ./report_card
 
@@ -28,6 +29,11 @@ fn draw(edit frame: Frame, state: App) {
 
   var page = Frame.new((page_columns, page_rows))
   paint.fill(edit page, 0, 0, page_columns, page_rows, paint.plain)
+  if state.prompt is :help { help.draw(edit page) } else { draw_game(edit page, state) }
+  frame.put_frame((frame.columns - page_columns) / 2, (frame.rows - page_rows) / 2, page)
+}
+
+fn draw_game(edit page: Frame, state: App) {
   match state.game.phase {
     :teaching(day, current) => classroom.draw(edit page, state, day, current)
     :copying(prep) => copy_room.draw(edit page, state, prep)
@@ -35,5 +41,18 @@ fn draw(edit frame: Frame, state: App) {
   }
 
   page.put(2, page_rows - 2, state.notice, paint.gold)
-  frame.put_frame((frame.columns - page_columns) / 2, (frame.rows - page_rows) / 2, page)
+  if question(state) is some(text) {
+    paint.fill(edit page, 0, page_rows - 2, page_columns, 2, paint.plain)
+    page.put(1, page_rows - 2, " {text} ", Style { ..paint.gold, reverse: true })
+    paint.key_help(edit page, [("y", "yes"), ("Any other key", "no")])
+  }
+}
+
+fn question(state: App) -> Text? {
+  match (try state.prompt, state.game.phase) {
+    (:help, _) => none
+    (:confirm_quit, _) => "Walk out? The term isn't saved."
+    (:confirm_moving_on, :copying(prep)) => "Start next week, and lose the {prep} prep that's left?"
+    (:confirm_moving_on, _) => "End the lesson early?"
+  }
 }

@@ -3,6 +3,7 @@
 const down = "\x1b[B"
 const left = "\x1b[D"
 const right = "\x1b[C"
+const to_copy_room = "nynyny"
 
 // Types the keys, and returns the text on the screen.
 fn type_keys(edit state: App, keys: Str, size: (Int, Int) = (80, 24)) -> Text {
@@ -35,8 +36,8 @@ test "the bell ends a lesson, and Enter then starts the next" {
 }
 
 test "the selected card is shown beside its copy" {
-  expect screen_after("nnn").count("Spelling Bee") == 2
-  expect screen_after("nnn{right}").count("Times Tables") == 2
+  expect screen_after("{to_copy_room}").count("Spelling Bee") == 2
+  expect screen_after("{to_copy_room}{right}").count("Times Tables") == 2
 }
 
 // Returns the text of the card whose top left corner is here, without its sides.
@@ -56,8 +57,10 @@ test "the copy that lands on the desk looks just like its preview" (
   retraces: Prep,
 ) {
   var state = App.new(seed)
-  before =
-    type_keys(edit state, "nnn{right.repeat(each(0..10))}{down.repeat(line)}{"r".repeat(retraces)}")
+  before = type_keys(
+    edit state,
+    "{to_copy_room}{right.repeat(each(0..10))}{down.repeat(line)}{"r".repeat(retraces)}",
+  )
   after = type_keys(edit state, "c")
   position = after.lines()[5].char_list().find('╔') else panic("no card is selected")
   expect card_at(after, position + 16, 5) == card_at(before, 24, 14)
@@ -65,7 +68,7 @@ test "the copy that lands on the desk looks just like its preview" (
 
 test "retracing changes the preview, and the notes say what will go" {
   var state = App.new(1)  // Its Spelling Bee has inks 3, 3, 4 and 1.
-  expect type_keys(edit state, "nnn").contains("The copy loses Prep -1")
+  expect type_keys(edit state, "{to_copy_room}").contains("The copy loses Prep -1")
   screen = type_keys(edit state, "{down.repeat(3)}rr")
   expect screen.contains("The copy loses Prep -1") and screen.contains("the lowest of the faintest")
   expect type_keys(edit state, "r").contains("The copy loses Noise +1")
@@ -74,13 +77,13 @@ test "retracing changes the preview, and the notes say what will go" {
 }
 
 test "a job that's refused says why" {
-  expect screen_after("nnnb").contains("You need ten cards")
-  expect screen_after("nnnccccc").contains("You haven't enough prep")
+  expect screen_after("{to_copy_room}b").contains("You need ten cards")
+  expect screen_after("{to_copy_room}ccccc").contains("You haven't enough prep")
 }
 
 test "binning the last card selects the one before it" {
   var state = App.new(1)
-  expect type_keys(edit state, "nnnc{left}b").contains("Weather Chart goes in the bin.")
+  expect type_keys(edit state, "{to_copy_room}c{left}b").contains("Weather Chart goes in the bin.")
   expect state.selected == 9
 }
 
@@ -107,6 +110,23 @@ test "the report card shows the goals that were met, and their grades" {
   stars = rows[7..10].sum(row => row.count("★"))
   expect stars > 0 and rows[12].starts_with("Goals met {stars} of 24")
   expect rows[3].starts_with("REPORT CARD Term no. 5") and rows[16] == "Overall F"
+}
+
+test "? shows the rules, and the key that closes them does nothing else" {
+  expect screen_after("?").contains("In a tie, the lowest goes.")
+  expect screen_after("?\r") == screen_after("")
+}
+
+test "nothing is thrown away without a y" {
+  expect screen_after("n").contains("End the lesson early?")
+  expect screen_after("nn") == screen_after("")
+  expect screen_after("{to_copy_room}cn").contains("lose the 6 prep that's left?")
+  expect screen_after("{to_copy_room}ccccn").contains("Week 2 of 8")
+
+  var state = App.new(1)
+  expect type_keys(edit state, "qqq").contains("Walk out?") and not state.has_quit
+  _ = type_keys(edit state, "y")
+  expect state.has_quit
 }
 
 test "a window of any size can be drawn, and one that's too small says so" (columns: u8, rows: u8) {
