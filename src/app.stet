@@ -6,12 +6,16 @@ import ./term { Job, Move, Term }
 // What takes the next key before the game does.
 pub type Prompt = help | confirm_quit | confirm_moving_on
 
+// How things stood before a job. The copy room hides nothing, so taking a job back is fair.
+data Snapshot { game: Term, selected: Size, line: Size }
+
 pub data App {
   game: Term,
   prompt: Prompt? = none,
-  selected: Size = 0,  // a position in `cards()`
-  line: Size = 0,      // the line of that card that the pen is on
-  notice: Text = "",   // the answer to the last key
+  selected: Size = 0,                 // a position in `cards()`
+  line: Size = 0,                     // the line of that card that the pen is on
+  notice: Text = "",                  // the answer to the last key
+  undo_history: List<Snapshot> = [],  // for this visit to the copy room
   has_quit: Bool = false,
 }
 
@@ -63,6 +67,7 @@ fn App.press_in_copy_room(edit self, key: Key, prep: Size) {
     :char('r') => @work(:retrace(@line))
     :char('c') => @work(:duplicate)
     :char('b') => @work(:bin)
+    :char('u') => @undo()
     :char('n') => if prep == 0 { @move_on() } else { @prompt = :confirm_moving_on }
     else => {}
   }
@@ -70,12 +75,20 @@ fn App.press_in_copy_room(edit self, key: Key, prep: Size) {
 
 fn App.work(edit self, job: Job) {
   title = copy @cards()[@selected].title
+  before = Snapshot { game: @game, selected: @selected, line: @line }
   if not @attempt(:work(job, @selected)) { return }
+  @undo_history.push(before)
   match job {
     :retrace(_) => @notice = "You go over the line again, pressing hard."
     :duplicate => @notice = "Ka-chunk! A cool, damp copy of {title} lands beside its parent."
     :bin => (@notice, @line) = ("{title} goes in the bin.", 0)
   }
+}
+
+fn App.undo(edit self) {
+  before = @undo_history.pop() else return @notice.add("There's nothing to undo.")
+  (@game, @selected, @line) = (before.game, before.selected, before.line)
+  @notice = "Undone. Nobody saw."
 }
 
 fn App.select(edit self, at: Size) { (@selected, @line) = (at, 0) }
@@ -91,7 +104,9 @@ fn App.step_card(edit self, by: Int) {
 }
 
 fn App.move_on(edit self) {
-  if @attempt(:next) { @select(0) }
+  if not @attempt(:next) { return }
+  @select(0)
+  @undo_history.clear()
 }
 
 // Makes the move and returns true, or else says why it's refused.

@@ -38,8 +38,10 @@ pub fn draw(edit frame: Frame, state: App, prep: Size) {
     ("r", "retrace"),
     ("c", "copy"),
     ("b", "bin"),
-    ("n", "next week"),
+    ("u", "undo"),
+    ("n", "done"),
     ("?", "help"),
+    ("q", "quit"),
   ])
 }
 

@@ -112,6 +112,20 @@ test "the report card shows the goals that were met, and their grades" {
   expect rows[3].starts_with("REPORT CARD Term no. 5") and rows[16] == "Overall F"
 }
 
+test "undo takes back each job in turn, with its prep" {
+  var state = App.new(1)
+  start = type_keys(edit state, "{to_copy_room}{down}")
+  _ = type_keys(edit state, "rcb{right}cuuuu")
+  expect type_keys(edit state, "x") == start
+  expect type_keys(edit state, "u").contains("nothing to undo")
+}
+
+test "undo can't reach back to an earlier week" {
+  expect screen_after("{to_copy_room}cnyu").contains("Week 2 of 8")
+  screen = screen_after("{to_copy_room}cny{to_copy_room}u")
+  expect screen.contains("nothing to undo") and screen.contains("11 cards")
+}
+
 test "? shows the rules, and the key that closes them does nothing else" {
   expect screen_after("?").contains("In a tie, the lowest goes.")
   expect screen_after("?\r") == screen_after("")
