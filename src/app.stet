@@ -3,6 +3,9 @@ import extra/tui { Key }
 import ./card { Card }
 import ./term { Job, Move, Term }
 
+// Two turns of the handle, in quarter turns.
+const crank_per_copy = 8
+
 // What takes the next key before the game does.
 pub type Prompt = help | confirm_quit | confirm_moving_on
 
@@ -12,10 +15,11 @@ data Snapshot { game: Term, selected: Size, line: Size }
 pub data App {
   game: Term,
   prompt: Prompt? = none,
-  selected: Size = 0,                 // a position in `cards()`
-  line: Size = 0,                     // the line of that card that the pen is on
-  notice: Text = "",                  // the answer to the last key
+  selected: Size = 0,  // a position in `cards()`
+  line: Size = 0,  // the line of that card that the pen is on
+  notice: Text = "",  // the answer to the last key
   undo_history: List<Snapshot> = [],  // for this visit to the copy room
+  crank: Size = 0,  // the quarter turns that the duplicator has still to be shown making
   has_quit: Bool = false,
 }
 
@@ -78,6 +82,7 @@ fn App.work(edit self, job: Job) {
   before = Snapshot { game: @game, selected: @selected, line: @line }
   if not @attempt(:work(job, @selected)) { return }
   @undo_history.push(before)
+  if job is :duplicate { @crank = crank_per_copy }
   match job {
     :retrace(_) => @notice = "You go over the line again, pressing hard."
     :duplicate => @notice = "Ka-chunk! A cool, damp copy of {title} lands beside its parent."

@@ -13,11 +13,21 @@ const notes_column = 43
 
 const duplicator: [Str; 6] = [
   "  ╭───────────╮",
-  "  │           │ ╭─●",
-  "  │           ├─╯",
+  "  │           │",
+  "  │           ├",
   "╭─┴───────────┴─╮",
   "│  DITTO-MATIC  ╞═══▷",
   "╰─┬───────────┬─╯",
+]
+
+// The drum's stripes and the handle, at each quarter turn.
+const drum: [Str; 4] = ["░▒▓███▓▒░", "▓▒░▒▓███▓", "██▓▒░▒▓██", "▓███▓▒░▒▓"]
+
+const handle: [[Str; 3]; 4] = [
+  [" ╭─●", "─╯", ""],
+  ["", "───●", ""],
+  ["", "─╮", " ╰─●"],
+  ["", "───●", ""],
 ]
 
 pub fn draw(edit frame: Frame, state: App, prep: Size) {
@@ -25,7 +35,7 @@ pub fn draw(edit frame: Frame, state: App, prep: Size) {
   paint.header(edit frame, "After week {game.weeks.size} · The copy room · ★ {game.stars()}")
   noticeboard(edit frame, game, prep)
   paint.card_row(edit frame, deck_row, game.deck, state.selected, state.line)
-  machine(edit frame)
+  machine(edit frame, state.crank)
   if game.preview(state.selected) is some(made) {
     frame.put(preview_column + 4, bench_row, "Preview", paint.accent)
     paint.card(edit frame, preview_column, bench_row + 1, made)
@@ -60,9 +70,16 @@ fn noticeboard(edit frame: Frame, game: Term, prep: Size) {
   frame.put(60, 3, "{game.deck.size} cards", paint.plain)
 }
 
-fn machine(edit frame: Frame) {
+fn machine(edit frame: Frame, crank: Size) {
   for down, part in duplicator { frame.put(2, bench_row + 1 + down, part, paint.plain) }
-  for down in 2..=3 { frame.put(6, bench_row + down, "░▒▓███▓▒░", paint.accent) }
+  for down in 2..=3 {
+    frame.put(6, bench_row + down, drum[crank % 4], paint.accent)
+  }
+
+  for down, part in handle[crank % 4] {
+    arm = part.trim_start()
+    frame.put(17 + part.size - arm.size, bench_row + 2 + down, arm, paint.gold)
+  }
 }
 
 // Says what the copy would lose and why, and what the selected line means.

@@ -8,6 +8,8 @@ import ./help
 import ./paint { page_columns, page_rows }
 import ./report_card
 
+const quarter_turn = 80ms
+
 pub fn show(edit state: App) {
   ui.intercept_keys(event => {
     :key(key, :plain) = event else return false
@@ -16,6 +18,7 @@ pub fn show(edit state: App) {
     true
   })
 
+  if state.crank > 0 and ui.every("crank", quarter_turn) { state.crank -= 1 }
   ui.canvas((edit frame) => draw(edit frame, state))
 }
 

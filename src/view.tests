@@ -126,6 +126,20 @@ test "undo can't reach back to an earlier week" {
   expect screen.contains("nothing to undo") and screen.contains("11 cards")
 }
 
+test "the handle turns after a copy, and then comes to rest" {
+  var state = App.new(1), session = ui.Session.new((80, 24)), frames = List<Text>()
+  session.send_keys("{to_copy_room}c")
+  for _ in 0..=8 {
+    frames.push(
+      session.render((edit provider) => with ui.View = edit provider { show(edit state) }).text()
+    )
+    session.advance(quarter_turn)
+  }
+
+  expect Set.of(frames).size == 4 and frames[8] == frames[0]
+  expect session.next_timeout() is none
+}
+
 test "? shows the rules, and the key that closes them does nothing else" {
   expect screen_after("?").contains("In a tie, the lowest goes.")
   expect screen_after("?\r") == screen_after("")
