@@ -10,7 +10,7 @@ import ./term { Day }
 
 const chalk = Style { color: :numbered(255), background: :numbered(22) }
 const yellow_chalk = Style { ..chalk, color: :numbered(227), bold: true }
-const pink_chalk = Style { ..chalk, color: :numbered(217), bold: true }
+const pink_chalk = Style { ..chalk, color: :numbered(224), bold: true }
 const forecast_row = 16
 
 pub fn draw(edit frame: Frame, state: App, day: Day, current: Lesson) {

@@ -1,4 +1,5 @@
-// The colors, and the drawing that the screens share. Nothing is told by color alone.
+// The colors, and the drawing that the screens share. Nothing is told by color alone, and the
+// colors are ones that stay readable when a terminal rounds them to its 16.
 import extra/tui { Color, Frame, Run, Style }
 import ./card { Card, Ink, Line }
 
@@ -13,11 +14,11 @@ const cards_in_view = page_columns / card_columns
 const desk: Color = :numbered(234)
 pub const plain = Style { color: :numbered(252), background: desk }
 pub const quiet = Style { color: :numbered(245), background: desk }
-pub const accent = Style { color: :numbered(183), background: desk, bold: true }
+pub const accent = Style { color: :numbered(177), background: desk, bold: true }
 pub const good = Style { color: :numbered(114), background: desk }
 pub const warning = Style { color: :numbered(210), background: desk }
 pub const gold = Style { color: :numbered(221), background: desk, bold: true }
-pub const paper = Style { color: :numbered(54), background: :numbered(230) }
+pub const paper = Style { color: :numbered(54), background: :numbered(231) }
 pub const red_pen = Style { ..paper, color: :numbered(160), bold: true }
 
 table Shade | style: Style                                        | gauge: Str {
@@ -57,7 +58,7 @@ pub fn key_help(edit frame: Frame, keys: [(Str, Str)]) {
 
 pub fn card(edit frame: Frame, column: Int, row: Int, sheet: Card, is_selected: Bool = false) {
   edge = if is_selected { double } else { thin }
-  face = if is_selected { Style { ..paper, background: :numbered(229), bold: true } } else { paper }
+  face = if is_selected { Style { ..paper, background: :numbered(225), bold: true } } else { paper }
   rule = edge.across.repeat(card_columns - 2)
   bottom = row + lines_on_card + 1
   frame.put(column, row, "{edge.corners[0]}{rule}{edge.corners[1]}", face)
