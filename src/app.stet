@@ -41,7 +41,7 @@ pub fn App.press(edit self, key: Key) {
     else => match @game.phase {
       :teaching(_, current) => @press_in_class(key, current.is_over())
       :copying(prep) => @press_in_copy_room(key, prep)
-      :over => {}
+      :over => if key is :char('a') { self = App.new(@game.seed +% 1) }
     }
   }
 }

@@ -54,7 +54,7 @@ pub fn draw(edit frame: Frame, game: Term) {
     paint.card(edit frame, 62, 4, best)
   }
 
-  paint.key_help(edit frame, [("q", "quit")])
+  paint.key_help(edit frame, [("a", "another term"), ("q", "quit")])
 }
 
 fn star_chart(edit frame: Frame, game: Term) {

@@ -157,6 +157,13 @@ test "nothing is thrown away without a y" {
   expect state.has_quit
 }
 
+test "the report card stays up until the player starts another term or quits" {
+  var state = App.new(1)
+  while state.game.phase is not :over { state.game.make(:next) }
+  expect type_keys(edit state, "\r ny").contains("REPORT CARD")
+  expect type_keys(edit state, "a").contains("Week 1 of 8") and state.game.seed == 2
+}
+
 test "a window of any size can be drawn, and one that's too small says so" (columns: u8, rows: u8) {
   var state = App.new(1)
   screen = type_keys(edit state, "", (Int(columns), Int(rows)))
