@@ -111,5 +111,7 @@ pub fn resolve(lines: [Line], start: Board) -> List<Step> {
 
 // Returns the board that the lines leave behind.
 pub fn Board.after_card(self, lines: [Line]) -> Board {
+  claim result == if lines.is_empty() { self } else { resolve(lines, self)[lines.size - 1].after }
+
   resolve(lines, self).last()?.after else self
 }

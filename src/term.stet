@@ -41,6 +41,8 @@ pub type Term {
 }
   claim @weeks.size <= weeks_in_term and (@phase is :over) == (@weeks.size == weeks_in_term)
   claim @deck.size >= smallest_deck
+  // Every card that's dealt or drawn is one of the deck's.
+  claim if @phase is :teaching(_, current) { current.holds_only(@deck) }
 
 pub fn Term.new(seed: u64) -> Term {
   var rng = random.new(seed)
@@ -61,10 +63,18 @@ pub fn Term.goal(self) -> BySubject {
   @goals[@weeks.size]
 }
 
-pub fn Term.stars(self) -> Int { @weeks.sum(week => week.stars()) }
+pub fn Term.stars(self) -> Int {
+  claim result == @weeks.sum(week => [0, 1, 2].count(at => week.taught[at] >= week.goal[at]))
+
+  @weeks.sum(week => week.stars())
+}
 
 // The copy that the card at `at` would make. A blank card makes none.
-pub fn Term.preview(self, at: Size) -> Card? { (try @deck.get(at)).duplicate() }
+pub fn Term.preview(self, at: Size) -> Card? {
+  claim if at < @deck.size { result == @deck[at].duplicate() }
+
+  (try @deck.get(at)).duplicate()
+}
 
 // How many lessons and visits to the copy room are still to end, counting the one that's under way.
 pub spec fn Term.stages_left(self) -> Int {
@@ -110,6 +120,13 @@ pub fn Term.make(edit self, move: Move) {
   claim if succeeds and move is :work(:retrace(line), at) {
     @deck == (old @deck)[..at] + [@deck[at]] + (old @deck)[at + 1..]
       and is_retraced(@deck[at], (old @deck)[at], line)
+  }
+
+  // Playing a card resolves that card's lines on the week's board.
+  claim if succeeds and move is :play(at) {
+    old @phase is :teaching(_, was)
+      and @phase is :teaching(_, now)
+      and now.board == Board { ..was.opening_board().after_card(was.hand[at].lines), draws: 0 }
   }
 
   // A job is done just when it's possible and there's prep to pay for it, and it's paid for once.
