@@ -10,7 +10,7 @@ import ./term { Day }
 
 const chalk = Style { color: :numbered(255), background: :numbered(22) }
 const yellow_chalk = Style { ..chalk, color: :numbered(227), bold: true }
-const pink_chalk = Style { ..chalk, color: :numbered(224), bold: true }
+const setback = Style { ..chalk, background: :numbered(124), bold: true }
 const forecast_row = 16
 
 pub fn draw(edit frame: Frame, state: App, day: Day, current: Lesson) {
@@ -63,7 +63,7 @@ fn chalkboard(edit frame: Frame, goal: BySubject, now: Board, then: Board) {
 
   frame.put(56, 3, "Periods left {now.periods}", chalk)
   change(edit frame, 73, 3, then.periods - now.periods, is_more_better: true)
-  frame.put(56, 4, "Noise        {now.noise}", if now.noise > 0 { pink_chalk } else { chalk })
+  frame.put(56, 4, "Noise        {now.noise}", if now.noise > 0 { setback } else { chalk })
   change(edit frame, 73, 4, then.noise - now.noise, is_more_better: false)
   frame.put(56, 5, "Prep         {now.prep}", chalk)
   change(edit frame, 73, 5, then.prep - now.prep, is_more_better: true)
@@ -76,7 +76,7 @@ fn bar(edit frame: Frame, row: Int, goal: Size, now: Size, then: Size) {
     (mark, style) = match (point < now, point < then) {
       (true, true) => ("█", chalk)
       (false, true) => ("▒", yellow_chalk)
-      (true, false) => ("▒", pink_chalk)
+      (true, false) => ("▒", setback)
       (false, false) => ("·", chalk)
     }
 
@@ -86,7 +86,7 @@ fn bar(edit frame: Frame, row: Int, goal: Size, now: Size, then: Size) {
 
 fn change(edit frame: Frame, column: Int, row: Int, by: Int, is_more_better: Bool) {
   if by == 0 { return }
-  style = if (by > 0) == is_more_better { yellow_chalk } else { pink_chalk }
+  style = if (by > 0) == is_more_better { yellow_chalk } else { setback }
   frame.put(column, row, if by > 0 { "+{by}" } else { "{by}" }, style)
 }
 

@@ -18,6 +18,7 @@ pub const accent = Style { color: :numbered(177), background: desk, bold: true }
 pub const good = Style { color: :numbered(114), background: desk }
 pub const warning = Style { color: :numbered(210), background: desk }
 pub const gold = Style { color: :numbered(221), background: desk, bold: true }
+const banner = Style { color: :numbered(231), background: :numbered(55) }
 pub const paper = Style { color: :numbered(54), background: :numbered(231) }
 pub const red_pen = Style { ..paper, color: :numbered(160), bold: true }
 
@@ -41,7 +42,6 @@ pub fn fill(edit frame: Frame, column: Int, row: Int, columns: Size, rows: Size,
 }
 
 pub fn header(edit frame: Frame, place: Str) {
-  banner = Style { color: :numbered(231), background: :numbered(54) }
   fill(edit frame, 0, 0, page_columns, 1, banner)
   frame.put(1, 0, "FADING PURPLE COPIES", Style { ..banner, bold: true })
   frame.put(page_columns - 1 - place.char_count(), 0, place, banner)
@@ -58,7 +58,7 @@ pub fn key_help(edit frame: Frame, keys: [(Str, Str)]) {
 
 pub fn card(edit frame: Frame, column: Int, row: Int, sheet: Card, is_selected: Bool = false) {
   edge = if is_selected { double } else { thin }
-  face = if is_selected { Style { ..paper, background: :numbered(225), bold: true } } else { paper }
+  face = if is_selected { banner } else { paper }
   rule = edge.across.repeat(card_columns - 2)
   bottom = row + lines_on_card + 1
   frame.put(column, row, "{edge.corners[0]}{rule}{edge.corners[1]}", face)
@@ -69,7 +69,7 @@ pub fn card(edit frame: Frame, column: Int, row: Int, sheet: Card, is_selected: 
     frame.put(column + card_columns - 1, row + down, edge.down, face)
   }
 
-  frame.put(column + 1, row, sheet.title, Style { ..face, bold: true, reverse: is_selected })
+  frame.put(column + 1, row, sheet.title, Style { ..face, bold: true })
   lineage = if sheet.generation == 0 { "original" } else { "copy {sheet.generation}" }
   frame.put(column + card_columns - 1 - lineage.size, bottom, lineage, face)
   for at, line in sheet.lines { card_line(edit frame, column + 1, row + 1 + at, line) }
