@@ -36,3 +36,14 @@ test "it says so if there's no terminal" {
   Terminal.attached = false
   expect main() == 1 and Log.lines.any(line => line.contains("can't use the terminal"))
 }
+
+test "--seed chooses the term, and anything but a number is refused" {
+  run_as_written()
+  Env.arguments = ["--seed", "-1"]
+  expect main() == 2
+
+  Env.arguments = ["--seed", "18446744073709551615"]
+  Stdin.after(1s, " {"ny".repeat(31)}")
+  Stdin.after(2s, "q")
+  expect main() == 0 and Stdout.out.contains("Term no. 18446744073709551615")
+}

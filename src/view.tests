@@ -1,4 +1,5 @@
 // A Session runs the view with no terminal.
+import random
 
 const down = "\x1b[B"
 const left = "\x1b[D"
@@ -169,4 +170,39 @@ test "a window of any size can be drawn, and one that's too small says so" (colu
   screen = type_keys(edit state, "", (Int(columns), Int(rows)))
   expect screen.contains("FADING PURPLE COPIES") == (columns >= 80 and rows >= 24)
   if 22 <= columns < 80 and rows >= 2 { expect screen.contains("at least 80 by 24") }
+}
+
+// Each seed leans on different keys, so some terms end with a big deck, and some with blank cards.
+test "a whole term of random keys can be drawn, and reaches the report card" {
+  var rng = random.new(each(0..12)), state = App.new(rng.next())
+  var keys = [
+    left,
+    right,
+    down,
+    "\x1b[A",
+    "\r",
+    "r",
+    "c",
+    "c{right}",
+    "b",
+    "u",
+    "?",
+    "q",
+    "ny",
+  ].map(key => "{key}")
+  keys.extend(List.filled(12, rng.choice(keys[..10]) else panic("there are no keys")))
+  while state.game.phase is not :over {
+    screen = type_keys(edit state, rng.choice(keys) else panic("there are no keys"))
+    expect screen.contains("FADING PURPLE COPIES") and not state.has_quit
+  }
+
+  expect type_keys(edit state, "").contains("REPORT CARD")
+}
+
+test "a card can be copied until it's blank, and no further" {
+  var state = App.new(1)
+  screen = type_keys(edit state, "{to_copy_room}{"c{right}".repeat(4)}{down}")
+  expect screen.contains("Every line has faded") and not screen.contains("Preview")
+  expect type_keys(edit state, "n{to_copy_room}{right.repeat(4)}c").contains("can't be copied")
+  expect type_keys(edit state, "r").contains("There's no line there.")
 }

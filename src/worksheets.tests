@@ -32,3 +32,10 @@ test "any card can be bred down to just its good lines" (seed: u64) {
     expect effects([sheet])[0] == effects([original])[0].filter(effect => not effect.is_drawback())
   }
 }
+
+test "every worksheet fits on its card" {
+  for sheet in originals {
+    expect sheet.title.size <= 14 and sheet.lines.size <= 5
+    expect sheet.lines.all(line => line.effect.label().size <= 10)
+  }
+}

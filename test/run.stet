@@ -1,6 +1,4 @@
-// Types into the built program, PROGRAM, on a terminal of its own, and checks what it draws.
-//
-// Keep this to starting, a key or two and quitting. Test whole screens with a ui.Session.
+// Takes the built program, PROGRAM, through a whole term on a terminal of its own.
 import exec
 import net
 import settings
@@ -25,16 +23,26 @@ fn main() {
     input_permit: exec.any_input(),
   }
 
-  // To pass arguments, write "{program} ARG" in place of `program`.
   :started(child) = exec.start(program, options) else panic("it didn't start")
   terminal = Exec.stream(child, :input) else panic("it has no terminal")
   var screen = tui.Pane.new(80, 24, 0)
   wait_for(terminal, edit screen, "How to play")
   terminal.add(" ".bytes)
-  wait_for(terminal, edit screen, "Monday")
-  terminal.add("ny".bytes)
-  wait_for(terminal, edit screen, "Wednesday")
-  terminal.add("qy".bytes)
+  for week in 1..=8 {
+    for day in ["Monday", "Wednesday", "Friday"] {
+      wait_for(terminal, edit screen, "Week {week} of 8 · {day}")
+      terminal.add("ny".bytes)
+    }
+
+    if week == 8 { break }
+    wait_for(terminal, edit screen, "Prep left 8")
+    terminal.add("cccc".bytes)
+    wait_for(terminal, edit screen, "{10 + 4 * week} cards")
+    terminal.add("n".bytes)
+  }
+
+  wait_for(terminal, edit screen, "28 of 38 cards")
+  terminal.add("q".bytes)
 
   // Read to the end, since it can't end while the terminal's buffer is full.
   while tasks.limit_waits(10s, () => terminal.next()) is not none {}
