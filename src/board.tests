@@ -1,4 +1,3 @@
-import arrays
 import ./card { Card }
 
 fn after(effects: [Effect], start: Board = Board {}) -> Board {
@@ -38,9 +37,9 @@ test "Next twice doubles the next line that survives" {
 }
 
 // A plain reading of the rules, which shares no code with `resolve`.
-fn model(effects: [Effect], start: [Int; 7]) -> [Int; 7] {
+fn model(effects: [Effect], start: [Int]) -> List<Int> {
   noise = 3
-  var numbers = start
+  var numbers = copy start
   for at, effect in effects {
     if effect is :stop or (effect is :stop_if_noisy and numbers[noise] > 0) { break }
     for _ in 0..if at > 0 and effects[at - 1] is :next_twice { 2 } else { 1 } {
@@ -70,5 +69,5 @@ test "any card resolves as the plain model says" (lines: List<Line>, n: [Few; 7]
   start = Board { taught: [n[0], n[1], n[2]], noise: n[3], periods: n[4], prep: n[5], draws: n[6] }
   end = start.after_card(lines)
   expect [end.taught[0], end.taught[1], end.taught[2], end.noise, end.periods, end.prep, end.draws]
-    == model(lines.map(line => line.effect), arrays.map(n, number => Int(number)))
+    == model(lines.map(line => line.effect), n.map(number => Int(number)))
 }
