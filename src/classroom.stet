@@ -129,7 +129,7 @@ fn outcome(step: Step) -> Text {
     :noise => "noise {was.noise} → {now.noise}, which weakens all later teaching"
     :extra_period | :overrun => "periods left {was.periods} → {now.periods}"
     :extra_prep | :marking => "prep for the copy room {was.prep} → {now.prep}"
-    :draw => "draw a card"
+    :draw => "draw a card, if the pile has any left"
     :next_twice => "the next line happens twice"
     :stop => "the card stops here"
     :stop_if_noisy => if was.noise > 0 {

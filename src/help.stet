@@ -24,7 +24,7 @@ pub fn draw(edit frame: Frame) {
     "Each point of noise takes 1 off every teaching line. It drops 1 overnight.",
   ])
   section(edit frame, 8, "In the copy room", [
-    "After each week you have {weekly_prep} prep to spend. It doesn't keep.",
+    "After each week you have {weekly_prep} prep, give or take your cards. It doesn't keep.",
     "Retrace ({cost(:retrace(0))}) darkens a line. The number on its left is its ink.",
     "Copy ({cost(:duplicate)}) adds a card without its faintest line. In a tie, the lowest goes.",
     "Bin ({cost(:bin)}) throws a card away, as long as {smallest_deck} are left.",
