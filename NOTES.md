@@ -17,3 +17,23 @@
 5. Retracing darkens the line that I chose, and changes no other.
 6. I never spend prep that I don't have, and a move that's refused costs me nothing.
 7. I can always get to the end of term, and the report card counts just the goals that I met.
+
+## Other rules
+- The term has 8 weeks of 3 lessons. Each week has a goal in Reading, Sums and Science, and the goals
+  rise. Each one that's met on Friday earns a star, and a surplus counts for nothing.
+- Each lesson shuffles the whole deck, deals 5 cards and has 3 periods. A card's period is spent
+  before its first line, and no card is played twice in a lesson. A lesson may be ended early.
+- Each point of noise takes 1 off every teaching line. Noise drops by 1 between lessons, and each week
+  starts quiet.
+- Nothing on the board goes below 0, so a loss costs nothing when there's nothing to lose.
+- "Next twice" doubles the line just below it. "Stop here" skips every line below it, and "Quiet only"
+  does so if there's any noise at that moment. Drawn cards arrive once the card has resolved.
+- The copy room opens after every week but the last, with 8 prep as changed by that week's cards.
+  Retracing costs 1, copying 2 and binning 1. Prep that isn't spent is lost.
+- Ink runs from 1 to 5. Each term prints the originals' lines up to a step lighter or darker, and
+  never at 5, so any card can be bred down to just its good lines.
+- A card with one line makes a blank copy, which can be played or binned but not copied.
+- Jobs can be undone until the next week starts. Plays can't.
+- A+ needs all of the stars, A 85%, B 70%, C 55% and D 40%, for a subject and for the term alike.
+- Quitting mid-term, ending a lesson early and leaving prep unspent each need a y. Ctrl-C quits at once.
+- A term isn't saved. "Another term" is the one with the next number.
