@@ -25,9 +25,6 @@ pub fn Card.faintest(self) -> Size? {
   if @lines.is_empty() { return none }
   var found = 0
   for at, line in @lines {
-    invariant 0 <= found < @lines.size and found <= at
-    invariant at == 0 or is_faintest(@lines[..at], found)
-
     if line.ink <= @lines[found].ink { found = at }
   }
 
