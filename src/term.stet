@@ -122,10 +122,11 @@ pub fn Term.make(edit self, move: Move) {
       and is_retraced(@deck[at], (old @deck)[at], line)
   }
 
-  // Playing a card resolves that card's lines on the week's board.
+  // Playing a card uses it up, and resolves its lines on the week's board.
   claim if succeeds and move is :play(at) {
     old @phase is :teaching(_, was)
       and @phase is :teaching(_, now)
+      and now.cards_left() == was.cards_left() - 1
       and now.board == Board { ..was.opening_board().after_card(was.hand[at].lines), draws: 0 }
   }
 
