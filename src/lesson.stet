@@ -9,11 +9,13 @@ pub const periods_per_lesson = 3
 
 // A card that's been played is in neither the hand nor the pile, so a lesson can't go on forever.
 pub type Lesson { pub readonly board: Board, pub readonly hand: List<Card>, pile: List<Card> }
+  // Cards that are owed are drawn at once, so none are carried over to the next play.
+  claim @board.draws == 0
 
 // Shuffles the whole deck and deals a hand. The lesson carries on from `board`, with new periods.
 pub fn Lesson.new(deck: [Card], board: Board, edit rng: Rng) -> Lesson {
-  claim result.cards_left() == deck.size
-  claim result.holds_only(deck)
+  proved require board.draws == 0
+  claim result.starts(deck, board)
 
   var pile = copy deck
   rng.shuffle(edit pile)
@@ -23,11 +25,45 @@ pub fn Lesson.new(deck: [Card], board: Board, edit rng: Rng) -> Lesson {
 
 pub spec fn Lesson.cards_left(self) -> Int { @hand.size + @pile.size }
 
-pub spec fn Lesson.holds_only(self, deck: [Card]) -> Bool {
-  every held in @hand { deck.has(held) } and every waiting in @pile { deck.has(waiting) }
+// A deck can hold cards that are just alike, so the claims count them.
+pub spec fn Lesson.unplayed(self, sheet: Card) -> Int {
+  @hand.count_of(sheet) + @pile.count_of(sheet)
 }
 
-pub fn Lesson.is_over(self) -> Bool { @board.periods == 0 or @hand.is_empty() }
+// No card is left to play more often than the deck has it.
+pub spec fn Lesson.is_dealt_from(self, deck: [Card]) -> Bool {
+  every sheet: Card { @unplayed(sheet) <= deck.count_of(sheet) }
+}
+
+// Five cards are in the hand, the rest of the deck is in the pile, and there are three periods.
+pub spec fn Lesson.starts(self, deck: [Card], board: Board) -> Bool {
+  @hand.size == min(5, deck.size)
+    and @cards_left() == deck.size
+    and every sheet: Card { @unplayed(sheet) == deck.count_of(sheet) }
+    and @board == Board { ..board, periods: 3 }
+}
+
+// The card at `at` has left the hand and the others keep their places. After them come the `owed`
+// cards from the end of the pile, or all that it had.
+pub spec fn Lesson.has_played(self, was: Lesson, at: Int, owed: Int) -> Bool {
+  kept = max(was.pile.size - owed, 0)
+  @hand == was.hand[..at] + was.hand[at + 1..] + was.pile[kept..] and @pile == was.pile[..kept]
+}
+
+// One `played` has been used up, and no other card has been lost or gained.
+pub spec fn Lesson.has_used_up(self, was: Lesson, played: Card) -> Bool {
+  @cards_left() == was.cards_left() - 1 and every sheet: Card {
+    @unplayed(sheet) == was.unplayed(sheet) - Int(sheet == played)
+  }
+}
+
+pub spec fn Lesson.can_play(self, at: Int) -> Bool { @board.periods > 0 and 0 <= at < @hand.size }
+
+pub fn Lesson.is_over(self) -> Bool {
+  claim result == not @can_play(0)
+
+  @board.periods == 0 or @hand.is_empty()
+}
 
 // The card's period is spent before its first line resolves.
 pub fn Lesson.opening_board(self) -> Board {
@@ -37,11 +73,13 @@ pub fn Lesson.opening_board(self) -> Board {
 }
 
 pub fn Lesson.play(edit self, at: Size) {
-  claim succeeds == (old @board.periods > 0 and at < old @hand.size)
+  claim succeeds == (old self).can_play(at)
   claim if fails { identical(self, old self) }
-  claim if succeeds { @cards_left() == (old self).cards_left() - 1 }
+  claim if succeeds { @has_used_up(old self, (old @hand)[at]) }
   claim if succeeds {
-    @board == Board { ..(old self).opening_board().after_card((old @hand)[at].lines), draws: 0 }
+    paid_for = Board { ..old @board, periods: old @board.periods - 1 }
+    resolved = paid_for.after_card((old @hand)[at].lines)
+    @board == Board { ..resolved, draws: 0 } and @has_played(old self, at, resolved.draws)
   }
 
   if @board.periods == 0 { fail Refusal.no_periods }

@@ -41,8 +41,8 @@ pub type Term {
 }
   claim @weeks.size <= weeks_in_term and (@phase is :over) == (@weeks.size == weeks_in_term)
   claim @deck.size >= smallest_deck
-  // Every card that's dealt or drawn is one of the deck's.
-  claim if @phase is :teaching(_, current) { current.holds_only(@deck) }
+  // Every card that's dealt or drawn is one of the deck's, and none is there twice.
+  claim if @phase is :teaching(_, current) { current.is_dealt_from(@deck) }
 
 pub fn Term.new(seed: u64) -> Term {
   var rng = random.new(seed)
@@ -122,12 +122,18 @@ pub fn Term.make(edit self, move: Move) {
       and is_retraced(@deck[at], (old @deck)[at], line)
   }
 
-  // Playing a card uses it up, and resolves its lines on the week's board.
-  claim if succeeds and move is :play(at) {
-    old @phase is :teaching(_, was)
-      and @phase is :teaching(_, now)
-      and now.cards_left() == was.cards_left() - 1
-      and now.board == Board { ..was.opening_board().after_card(was.hand[at].lines), draws: 0 }
+  // Any card in the hand can be played while there's a period left.
+  claim if move is :play(at) {
+    succeeds == (old @phase is :teaching(_, was) and was.can_play(at))
+  }
+
+  // Playing a card uses it up, resolves its lines on the week's board, and draws what they owe.
+  claim if succeeds and move is :play(at) and old @phase is :teaching(_, was) {
+    resolved = was.opening_board().after_card(was.hand[at].lines)
+    @phase is :teaching(_, now)
+      and now.has_used_up(was, was.hand[at])
+      and now.board == Board { ..resolved, draws: 0 }
+      and now.has_played(was, at, resolved.draws)
   }
 
   // A job is done just when it's possible and there's prep to pay for it, and it's paid for once.
@@ -185,6 +191,7 @@ fn Term.move_on(edit self) {
 // The class settles a little between lessons.
 fn Term.start_lesson(edit self, day: Day, left: Board) {
   require @phase is not :over
+  proved require left.draws == 0
 
   settled = Board { ..left, noise: max(left.noise - 1, 0) }
   @phase = :teaching(day, Lesson.new(@deck, settled, edit @rng))
