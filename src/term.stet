@@ -43,8 +43,20 @@ pub type Term {
   claim @deck.size >= smallest_deck
   // Every card that's dealt or drawn is one of the deck's, and none is there twice.
   claim if @phase is :teaching(_, current) { current.is_dealt_from(@deck) }
+  // Whatever is added later, the goals are fixed, the record only grows, and the deck only changes
+  // in the copy room, for prep.
+  claim every pub method {
+    @seed == old @seed
+      and @goals == old @goals
+      and (old @weeks).is_prefix_of(@weeks)
+      and (@deck == old @deck
+        or (old @phase is :copying(had) and @phase is :copying(left) and left < had))
+  }
 
 pub fn Term.new(seed: u64) -> Term {
+  claim result.seed == seed and result.deck.size == 10 and result.weeks.is_empty()
+  claim is_fresh_monday(result.phase, result.deck)
+
   var rng = random.new(seed)
   deck = worksheets.print(edit rng)
   term_goals = goals.for_term(edit rng)
@@ -54,6 +66,11 @@ pub fn Term.new(seed: u64) -> Term {
 
 fn monday(deck: [Card], edit rng: Rng) -> Phase {
   :teaching(:monday, Lesson.new(deck, Board { prep: weekly_prep }, edit rng))
+}
+
+// Nothing has been taught, the class is quiet, and the whole deck has just been dealt.
+pub spec fn is_fresh_monday(phase: Phase, deck: [Card]) -> Bool {
+  phase is :teaching(:monday, first) and first.starts(deck, Board { prep: 8 })
 }
 
 // The goals of the week that's being taught, or prepared for.
@@ -144,6 +161,22 @@ pub fn Term.make(edit self, move: Move) {
   claim if succeeds and move is :work(job, _) {
     old @phase is :copying(had) and @phase is :copying(left) and left == had - cost(job)
   }
+
+  // A week's work carries over to its next lesson, less a point of noise. Its prep goes on to the
+  // copy room, and nothing goes on to the next week.
+  claim if move is :next and old @phase is :teaching(:monday | :wednesday, ended) {
+    @phase is :teaching(_, begun)
+      and begun.starts(@deck, Board { ..ended.board, noise: max(ended.board.noise - 1, 0) })
+  }
+
+  claim if move is :next and old @phase is :teaching(:friday, last) {
+    @phase is :over or (@phase is :copying(given) and given == last.board.prep)
+  }
+
+  claim if move is :next and old @phase is :copying(_) { is_fresh_monday(@phase, @deck) }
+
+  // The goal that's given in the copy room is the one that Friday uses.
+  claim if @weeks.size == old @weeks.size and @phase is not :over { @goal() == (old self).goal() }
 
   // Friday's board goes on the record as it stood, and nothing else ever changes the record.
   claim if move is :next and old @phase is :teaching(:friday, last) {

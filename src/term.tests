@@ -100,3 +100,36 @@ test "next week's hands are dealt from the deck as it left the copy room" {
     expect game.lesson().hand.map(sheet => labels(sheet)) == List.filled(5, ["Noise +1"])
   }
 }
+
+test "retracing costs 1, copying 2 and binning 1" {
+  expect [cost(:retrace(each(0, 4))), cost(:duplicate), cost(:bin)] == [1, 2, 1]
+}
+
+test "each week has its own goals, and they rise" (seed: u64) {
+  var game = Term.new(seed)
+  while game.phase is not :over { game.make(:next) }
+  expect game.weeks.map(week => week.goal.sorted()) == [
+    [3, 5, 7],
+    [5, 7, 9],
+    [7, 9, 10],
+    [8, 10, 12],
+    [10, 12, 14],
+    [11, 13, 15],
+    [12, 14, 16],
+    [13, 15, 18],
+  ]
+}
+
+test "any subject can get a week's hardest goal" {
+  expect Set.of(List.filled_by(50, seed => Term.new(u64(seed)).goal().find(7))).size == 3
+}
+
+test "each lesson is shuffled afresh" {
+  var game = Term.new(1), hands = Set<List<Text>>()
+  while game.phase is not :over {
+    if game.phase is :teaching(_, current) { _ = hands.add(current.hand.map(sheet => sheet.title)) }
+    game.make(:next)
+  }
+
+  expect hands.size == 24
+}
