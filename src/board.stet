@@ -91,6 +91,19 @@ pub fn resolve(lines: [Line], start: Board) -> List<Step> {
   claim if result.size > 0 { result[0].before == start and result[0].reach is :once }
   claim every at in 1..result.size { follows(result[at], result[at - 1]) }
 
+  // A line that's skipped does nothing, and a card is owed for each time that a Draw 1 happens.
+  claim every step in result {
+    if step.reach is :skipped { step.after == step.before }
+  }
+
+  claim every step in result {
+    step.after.draws - step.before.draws == match (step.effect, step.reach) {
+      (:draw, :once) => 1
+      (:draw, :twice) => 2
+      else => 0
+    }
+  }
+
   // Once its drawbacks have been bred away, a card can't set the class back.
   claim if lines.all(line => not line.effect.is_drawback()) {
     every step in result {

@@ -14,28 +14,45 @@ pub table Grade | letter: Str | percent: Int | remark: Str {
   f             | "F"         | 0            | "The children have mostly learned to sniff worksheets."
 }
 
-pub fn grade(stars: Size, on_offer: Size) -> Grade {
-  // It's the best grade that the stars are enough for.
-  claim stars * 100 >= result.percent * on_offer
-  claim every better: Grade {
-    if Int(better) < Int(result) { stars * 100 < better.percent * on_offer }
+// `mark` is the best grade that the stars are enough for.
+pub spec fn is_earned(mark: Grade, stars: Int, on_offer: Int) -> Bool {
+  stars * 100 >= mark.percent * on_offer and every better: Grade {
+    if Int(better) < Int(mark) { stars * 100 < better.percent * on_offer }
   }
+}
+
+pub spec fn goals_met(weeks: [Week], subject: Int) -> Int {
+  require 0 <= subject < 3
+
+  weeks.count(week => week.taught[subject] >= week.goal[subject])
+}
+
+pub fn grade(stars: Size, on_offer: Size) -> Grade {
+  claim is_earned(result, stars, on_offer)
 
   Grade.all.first_where(mark => stars * 100 >= mark.percent * on_offer)
     else panic("F needs no stars")
 }
 
 pub fn subject_stars(weeks: [Week], subject: Subject) -> Size {
-  claim result == weeks.count(week => week.taught[Int(subject)] >= week.goal[Int(subject)])
+  claim result == goals_met(weeks, Int(subject))
 
   weeks.count(week => week.has_star(subject))
 }
 
 pub fn subject_grade(weeks: [Week], subject: Subject) -> Grade {
+  claim is_earned(result, goals_met(weeks, Int(subject)), weeks.size)
+
   grade(subject_stars(weeks, subject), weeks.size)
 }
 
 pub fn overall_grade(weeks: [Week]) -> Grade {
+  claim is_earned(
+    result,
+    goals_met(weeks, 0) + goals_met(weeks, 1) + goals_met(weeks, 2),
+    3 * weeks.size,
+  )
+
   grade(Subject.all.sum(subject => subject_stars(weeks, subject)), Subject.all.size * weeks.size)
 }
 

@@ -11,4 +11,24 @@ test "a subject is graded on its own goals, and the term on all of them" {
   expect overall_grade(weeks) == :c
 }
 
+test "each grade starts at its own percentage" {
+  expect [100, 99, 85, 84, 70, 69, 55, 54, 40, 39].map(stars => grade(stars, 100).letter).join(" ")
+    == "A+ A A B B C C D D F"
+}
+
+fn worksheet(title: Str, effects: [effect.Effect]) -> Card {
+  Card { title, lines: effects.map(effect => card.Line { effect, ink: 3 }) }
+}
+
+test "the best worksheet teaches most, less a point for each drawback" {
+  deck = [
+    worksheet("Flawed", [:teach(:sums, 5), :marking, :overrun]),
+    worksheet("Best", [:next_twice, :teach(:reading, 2)]),
+    worksheet("Stopped", [:teach(:sums, 1), :stop, :teach(:sums, 9)]),
+    worksheet("Blank", []),
+  ]
+  expect best_worksheet(deck)?.title == "Best"
+  expect drawbacks(deck) == 3
+}
+
 fn range(from: Size, to: Size) -> List<Size> { List.filled_by(to - from, at => from + at) }
