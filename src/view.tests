@@ -1,17 +1,5 @@
-// A Session runs the view with no terminal.
 import random
-
-const down = "\x1b[B"
-const left = "\x1b[D"
-const right = "\x1b[C"
-const to_copy_room = "nynyny"
-
-// Types the keys, and returns the text on the screen.
-fn type_keys(edit state: App, keys: Str, size: (Int, Int) = (80, 24)) -> Text {
-  var session = ui.Session.new(size)
-  session.send_keys(keys, uses_alt: false)
-  session.render((edit provider) => with ui.View = edit provider { show(edit state) }).text()
-}
+import ./player { down, left, right, to_copy_room, type_keys, up }
 
 fn screen_after(keys: Str) -> Text {
   var state = App.new(1)
@@ -175,21 +163,9 @@ test "a window of any size can be drawn, and one that's too small says so" (colu
 // Each seed leans on different keys, so some terms end with a big deck, and some with blank cards.
 test "a whole term of random keys can be drawn, and reaches the report card" {
   var rng = random.new(each(0..12)), state = App.new(rng.next())
-  var keys = [
-    left,
-    right,
-    down,
-    "\x1b[A",
-    "\r",
-    "r",
-    "c",
-    "c{right}",
-    "b",
-    "u",
-    "?",
-    "q",
-    "ny",
-  ].map(key => "{key}")
+  var keys = [left, right, down, up, "\r", "r", "c", "c{right}", "b", "u", "?", "q", "ny"].map(
+    key => "{key}"
+  )
   keys.extend(List.filled(12, rng.choice(keys[..10]) else panic("there are no keys")))
   while state.game.phase is not :over {
     screen = type_keys(edit state, rng.choice(keys) else panic("there are no keys"))

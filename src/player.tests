@@ -1,0 +1,128 @@
+// A player for the tests, who types keys and knows only what's on the screen. The reading shares no
+// code with the drawing, and panics at anything that it can't make sense of.
+import extra/term_ui as ui
+import ./app { App }
+import ./card { Card, Ink, Line }
+import ./effect { Amount, Effect, Subject }
+import ./view
+
+pub const up = "\x1b[A"
+pub const down = "\x1b[B"
+pub const left = "\x1b[D"
+pub const right = "\x1b[C"
+pub const to_copy_room = "nynyny"
+
+// Types the keys, and returns the text on the screen. A Session runs the view with no terminal.
+pub fn type_keys(edit state: App, keys: Str, size: (Int, Int) = (80, 24)) -> Text {
+  var session = ui.Session.new(size)
+  session.send_keys(keys, uses_alt: false)
+  session.render((edit provider) => with ui.View = edit provider { view.show(edit state) }).text()
+}
+
+// Returns what's in part of a row, without the spaces around it.
+pub fn text_at(screen: Str, column: Size, row: Size, columns: Size) -> Text {
+  var text = ""
+  for at, char in (screen.lines().get(row) else "").char_list() {
+    if column <= at < column + columns { text.push_char(char) }
+  }
+
+  text.trim()
+}
+
+pub fn number(text: Str) -> Int { text.to_int() else panic("{text} isn't a number") }
+
+fn amount(text: Str) -> Amount {
+  Amount.of(number(text).abs()) else panic("{text} is too much")
+}
+
+fn read_effect(words: [Str]) -> Effect {
+  match words {
+    ["Hush", by] => :hush(amount(by))
+    ["Period", "+1"] => :extra_period
+    ["Prep", "+1"] => :extra_prep
+    ["Draw", "1"] => :draw
+    ["Next", "twice"] => :next_twice
+    ["Noise", "+1", "×"] => :noise
+    ["Period", "-1", "×"] => :overrun
+    ["Prep", "-1", "×"] => :marking
+    ["Stop", "here", "×"] => :stop
+    ["Quiet", "only", "×"] => :stop_if_noisy
+    [name, by] if by.starts_with("+") => :teach(read_subject(name), amount(by))
+    [name, by, "×"] if by.starts_with("-") => :muddle(read_subject(name), amount(by))
+    else => panic("{words} isn't an effect")
+  }
+}
+
+fn read_subject(name: Str) -> Subject {
+  match name {
+    "Reading" => :reading
+    "Sums" => :sums
+    "Science" => :science
+    else => panic("{name} isn't a subject")
+  }
+}
+
+// The digit and the gauge beside it have to agree.
+fn read_ink(mark: Str) -> Ink {
+  match mark {
+    "1▁" => 1
+    "2▂" => 2
+    "3▄" => 3
+    "4▆" => 4
+    "5█" => 5
+    else => panic("{mark} isn't an ink")
+  }
+}
+
+fn read_line(text: Str) -> Line {
+  spaced = text.replace("×", " ×")
+  words = spaced.words().list()
+  Line { effect: read_effect(words[1..]), ink: read_ink(words[0]) }
+}
+
+// Returns the card whose top left corner is here, if there is one.
+pub fn read_card(screen: Str, column: Size, row: Size) -> Card? {
+  if text_at(screen, column, row, 1) is not "┌" | "╔" { return none }
+  var face = List.filled_by(7, at => text_at(screen, column + 1, row + at, 14))
+  for edit text in face { text = text.replace("─", "").replace("═", "") }
+  Card {
+    title: face[0],
+    lines: face[1..6].filter(text => not text.is_empty()).map(text => read_line(text)),
+    generation: if face[6] == "original" { 0 } else { number(face[6].trim_prefix("copy ")) },
+  }
+}
+
+// A row of cards. `selected` counts from the first card, even if that's out of sight.
+pub data Desk { cards: List<Card>, more_before: Int, more_after: Int, selected: Int?, pen: Int? }
+
+fn read_more(text: Str, before: Str, after: Str) -> Int {
+  if text.is_empty() { 0 } else { number(text.trim_prefix(before).trim_suffix(after)) }
+}
+
+pub fn read_desk(screen: Str, row: Size) -> Desk {
+  var desk = Desk {
+    cards: [],
+    more_before: read_more(text_at(screen, 0, row + 7, 40), "← ", " more"),
+    more_after: read_more(text_at(screen, 40, row + 7, 40), "", " more →"),
+    selected: none,
+    pen: none,
+  }
+
+  for place in 0..5 {
+    desk.cards.push(read_card(screen, 16 * place, row) else break)
+    if text_at(screen, 16 * place, row, 1) != "╔" { continue }
+    if desk.selected is not none { panic("two cards are selected") }
+    desk.selected = desk.more_before + place
+    desk.pen = [1, 2, 3, 4, 5].find_where(at => text_at(screen, 16 * place, row + at, 1) == ">")
+  }
+
+  desk
+}
+
+// As many of the cards as fit are in sight, and the selected one is among them.
+pub fn Desk.shows(self, cards: [Card], selected: Size) -> Bool {
+  @cards.size == min(cards.size, 5)
+    and @more_before + @cards.size + @more_after == cards.size
+    and @cards == cards[@more_before..@more_before + @cards.size]
+    and @selected == if cards.is_empty() { none } else { selected }
+}
