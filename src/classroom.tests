@@ -1,5 +1,7 @@
+import random
 import ./card { Line }
 import ./effect { Effect }
+import ./player { number, pick_card, read_desk, take_turn, text_at, type_keys, words_at }
 
 fn forecast_of(effects: [Effect], start: Board) -> List<Text> {
   var frame = Frame.new((80, 24))
@@ -27,4 +29,144 @@ test "the chalkboard shows each goal, and what the card would do to it" {
     "Sums ██▒▒▒· 2/6 +3 Noise 0 +1",
     "Science █▒▒····· 3/8 -2 Prep 6",
   ]
+}
+
+test "the forecast says what each kind of line does" {
+  start = Board { taught: [4, 0, 1], noise: 3, periods: 2, prep: 6 }
+  expect forecast_of([:hush(3), :stop_if_noisy, :muddle(:science, 2), :stop, :noise], start)[1..]
+    == [
+      "Hush 3       noise 3 → 0",
+      "Quiet only   it's quiet, so carry on",
+      "Science -2   Science 1 → 0",
+      "Stop here    the card stops here",
+      "Noise +1     never reached",
+    ]
+  expect forecast_of([:extra_period, :overrun, :extra_prep, :marking, :draw], start)[1..] == [
+    "Period +1    periods left 2 → 3",
+    "Period -1    periods left 3 → 2",
+    "Prep +1      prep for the copy room 6 → 7",
+    "Prep -1      prep for the copy room 7 → 6",
+    "Draw 1       draw a card, if the pile has any left",
+  ]
+  expect forecast_of([], start)[1..] == ["The class stares at a blank sheet."]
+}
+
+// The chalkboard's six numbers, in the forecast's words for them.
+const tallies: [Str; 6] = [
+  "Reading",
+  "Sums",
+  "Science",
+  "periods left",
+  "noise",
+  "prep for the copy room",
+]
+
+fn read_numbers(screen: Str) -> List<Int> {
+  [3, 4, 5].map(row => number(text_at(screen, 35, row, 7).cut('/').0))
+    + [3, 4, 5].map(row => number(text_at(screen, 69, row, 4)))
+}
+
+// The six numbers, each with the change that's chalked beside it.
+fn promised_by_chalkboard(screen: Str) -> List<Int> {
+  changes = [3, 4, 5].map(row => text_at(screen, 44, row, 6))
+    + [3, 4, 5].map(row => text_at(screen, 73, row, 6))
+  var numbers = read_numbers(screen)
+  for at, by in changes {
+    if not by.is_empty() { numbers[at] += number(by) }
+  }
+
+  numbers
+}
+
+fn forecast_lines(screen: Str) -> List<Text> {
+  [17, 18, 19, 20, 21].map(row => text_at(screen, 4, row, 76)).filter(line => not line.is_empty())
+}
+
+// The six numbers after the card's period, and then each "was → now" of the forecast in turn.
+fn promised_by_forecast(screen: Str) -> List<Int> {
+  var numbers = read_numbers(screen)
+  numbers[3] -= 1
+  for line in forecast_lines(screen) {
+    (start, some(end)) = line.cut_text(" → ") else continue
+    (name, some(was)) = start.cut_last(' ') else panic("{line} has no number")
+    at = tallies.find_where(tally => name.ends_with(tally)) else panic("{name} isn't on the board")
+    expect number(was) == numbers[at]
+    numbers[at] = number(end.cut(',').0)
+  }
+
+  numbers
+}
+
+fn promised_draws(screen: Str) -> Int {
+  screen.count("draw a card") + screen.count("twice: draw a card")
+}
+
+test "Enter does just what the chalkboard and the forecast promised for the selected card" {
+  var rng = random.new(each(0..8)), state = App.new(rng.next()), pile = 5
+  while state.game.phase is not :over {
+    if state.game.phase is not :teaching(_, current) or current.is_over() {
+      take_turn(edit state, edit rng)
+      pile = state.game.deck.size - 5
+      continue
+    }
+
+    before = pick_card(edit state, edit rng)
+    hand = copy state.cards()
+    chosen = copy hand[state.selected]
+    expect read_desk(before, 8).shows(hand, state.selected)
+    expect text_at(before, 0, 16, 80).starts_with("{chosen.title} takes a period")
+    if not chosen.lines.is_empty() {
+      expect forecast_lines(before).map(line => text_at(line, 0, 0, 13))
+        == chosen.lines.map(line => line.effect.label())
+    }
+
+    kept = hand[..state.selected] + hand[state.selected + 1..]
+    after = type_keys(edit state, "\r")
+    expect read_numbers(after) == promised_by_chalkboard(before)
+    expect read_numbers(after) == promised_by_forecast(before)
+
+    drawn = min(promised_draws(before), pile)
+    pile -= drawn
+    expect state.cards().size == kept.size + drawn and state.cards()[..kept.size] == kept
+  }
+}
+
+test "the classroom shows the week's goals, the board and the hand that the rules hold" {
+  var rng = random.new(each(0..4)), state = App.new(rng.next())
+  while state.game.phase is not :over {
+    screen = type_keys(edit state, "")
+    game = state.game
+    if game.phase is :teaching(day, current) {
+      now = current.board
+      weekday = ["Monday", "Wednesday", "Friday"][Int(day)]
+      expect text_at(screen, 22, 0, 58)
+        == "Week {game.weeks.size + 1} of 8 · {weekday} · ★ {game.stars()}"
+      expect read_numbers(screen)[3..] == [now.periods, now.noise, now.prep]
+      expect read_desk(screen, 8).shows(current.hand, state.selected)
+      for at, goal in game.goal() {
+        star = if now.taught[at] >= goal { " ★" } else { "" }
+        expect text_at(screen, 0, 3 + at, 10) == tallies[at]
+        expect words_at(screen, 35, 3 + at, 9) == "{now.taught[at]}/{goal}{star}"
+      }
+
+      if current.is_over() {
+        expect promised_by_chalkboard(screen) == read_numbers(screen)
+        expect forecast_lines(screen).size == 1
+      }
+    }
+
+    take_turn(edit state, edit rng)
+  }
+}
+
+test "a lesson that's over says why, and where Enter leads" {
+  sheet = card.Card { title: "Test", lines: [Line { effect: :extra_period, ink: 3 }] }
+  var rng = random.new(1), frame = Frame.new((80, 24))
+  var emptied = Lesson.new([sheet], Board {}, edit rng)
+  emptied.play(0)
+  draw(edit frame, App.new(1), :monday, emptied)
+  expect frame.text().contains("Your hand is empty.")
+    and frame.text().contains("Enter on to Wednesday")
+  expect [next_stage(:wednesday, 8), next_stage(:friday, 7), next_stage(:friday, 8)]
+    == ["on to Friday", "to the copy room", "open your report card"]
 }

@@ -1,5 +1,6 @@
 // A player for the tests, who types keys and knows only what's on the screen. The reading shares no
 // code with the drawing, and panics at anything that it can't make sense of.
+import random { Rng }
 import extra/term_ui as ui
 import ./app { App }
 import ./card { Card, Ink, Line }
@@ -19,6 +20,24 @@ pub fn type_keys(edit state: App, keys: Str, size: (Int, Int) = (80, 24)) -> Tex
   session.render((edit provider) => with ui.View = edit provider { view.show(edit state) }).text()
 }
 
+// Selects a card at random, and returns the screen.
+pub fn pick_card(edit state: App, edit rng: Rng) -> Text {
+  type_keys(edit state, right.repeat(rng.between(0, state.cards().size)))
+}
+
+// Plays a card or does a job at random, or moves on if there's no time left for one.
+pub fn take_turn(edit state: App, edit rng: Rng) {
+  _ = pick_card(edit state, edit rng)
+  job = ["r", "c", "c", "b"][rng.below(4)]
+  keys = match state.game.phase {
+    :copying(0) => "n"
+    :copying(_) => "{down.repeat(rng.below(5))}{job}"
+    else => "\r"
+  }
+
+  _ = type_keys(edit state, keys)
+}
+
 // Returns what's in part of a row, without the spaces around it.
 pub fn text_at(screen: Str, column: Size, row: Size, columns: Size) -> Text {
   var text = ""
@@ -27,6 +46,12 @@ pub fn text_at(screen: Str, column: Size, row: Size, columns: Size) -> Text {
   }
 
   text.trim()
+}
+
+// The same, with single spaces between the words.
+pub fn words_at(screen: Str, column: Size, row: Size, columns: Size) -> Text {
+  text = text_at(screen, column, row, columns)
+  text.words().list().join(" ")
 }
 
 pub fn number(text: Str) -> Int { text.to_int() else panic("{text} isn't a number") }
