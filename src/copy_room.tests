@@ -1,0 +1,133 @@
+import random
+import ./player {
+  down, left, read_card, read_desk, right, take_turn, text_at, to_copy_room, type_keys, up,
+  words_at,
+}
+
+const subjects: [Str; 3] = ["Reading", "Sums", "Science"]
+
+fn noticeboard_row(screen: Str, row: Size) -> Text { words_at(screen, 0, row, 60) }
+
+// A subject's score on the chalkboard, such as "4/7".
+fn score(classroom: Str, subject: Size) -> Text { text_at(classroom, 35, 3 + subject, 7) }
+
+test "the noticeboard has Friday's chalkboard, and the goals that Monday's will have" {
+  var rng = random.new(each(0..4)), state = App.new(rng.next())
+  for week in 1..=7 {
+    var friday = ""
+    while state.game.phase is :teaching(..) {
+      friday = type_keys(edit state, "")
+      take_turn(edit state, edit rng)
+    }
+
+    room = type_keys(edit state, "")
+    expect text_at(room, 22, 0, 58) == "After week {week} · The copy room · ★ {state.game.stars()}"
+    expect text_at(room, 60, 2, 20) == "Prep left {text_at(friday, 69, 5, 4)}"
+    results =
+      [0, 1, 2].map(at => "{subjects[at]} {score(friday, at)}{text_at(friday, 42, 3 + at, 1)}")
+    expect noticeboard_row(room, 2) == "This week {results.join(" ")}"
+
+    while state.game.phase is :copying(_) { take_turn(edit state, edit rng) }
+    monday = type_keys(edit state, "")
+    goals = [0, 1, 2].map(at => "{subjects[at]} {score(monday, at).trim_prefix("0/")}")
+    expect noticeboard_row(room, 3) == "Next week {goals.join(" ")}"
+  }
+}
+
+// A plain reading of the copy room's rules and keys, which shares no code with the game.
+data Model { deck: List<Card>, prep: Int, selected: Int = 0, pen: Int = 0 }
+
+type Press = previous_card | next_card | line_up | line_down | retrace | duplicate | bin | undo
+
+fn keys_for(press: Press) -> Str { [left, right, up, down, "r", "c", "b", "u"][Int(press)] }
+
+fn line_to_lose(sheet: Card) -> Size? {
+  faintest = try sheet.lines.map(line => line.ink).min()
+  sheet.lines.find_last_where(line => line.ink == faintest)
+}
+
+fn plain_copy(sheet: Card) -> Card? {
+  lost = try line_to_lose(sheet)
+  Card {
+    ..sheet,
+    lines: sheet.lines[..lost] + sheet.lines[lost + 1..],
+    generation: sheet.generation + 1,
+  }
+}
+
+fn Model.press(edit self, press: Press, edit history: List<Model>) {
+  sheet = copy @deck[@selected]
+  lines = sheet.lines.size
+  match press {
+    :previous_card => (@selected, @pen) = ((@selected + @deck.size - 1) % @deck.size, 0)
+    :next_card => (@selected, @pen) = ((@selected + 1) % @deck.size, 0)
+    :line_up if lines > 0 => @pen = (@pen + lines - 1) % lines
+    :line_down if lines > 0 => @pen = (@pen + 1) % lines
+    :retrace if @prep >= 1 and lines > 0 and sheet.lines[@pen].ink < 5 => {
+      history.push(self)
+      @deck[@selected].lines[@pen].ink += 1
+      @prep -= 1
+    }
+    :duplicate if @prep >= 2 and plain_copy(sheet) is some(made) => {
+      history.push(self)
+      @deck.insert(@selected + 1, made)
+      @prep -= 2
+    }
+    :bin if @prep >= 1 and @deck.size > 10 => {
+      history.push(self)
+      @deck.remove(@selected)
+      (@prep, @selected, @pen) = (@prep - 1, min(@selected, @deck.size - 1), 0)
+    }
+    :undo if history.pop() is some(earlier) => self = earlier
+    else => {}
+  }
+}
+
+fn expect_shown(screen: Str, model: Model) {
+  sheet = model.deck[model.selected]
+  desk = read_desk(screen, 5)
+  expect desk.shows(model.deck, model.selected)
+  expect desk.pen == if sheet.lines.is_empty() { none } else { model.pen }
+  expect text_at(screen, 60, 2, 20) == "Prep left {model.prep}"
+  expect text_at(screen, 60, 3, 20) == "{model.deck.size} cards"
+  expect read_card(screen, 24, 14) == plain_copy(sheet)
+
+  lost = sheet.lines[line_to_lose(sheet) else return]
+  is_tied = sheet.lines.count(line => line.ink == lost.ink) > 1
+  expect [13, 14, 15, 17, 18, 20].map(row => text_at(screen, 43, row, 37)) == [
+    "The copy loses {lost.effect.label()}",
+    if is_tied { "(the lowest of the faintest lines)" } else { "(the faintest line)" },
+    if lost.effect.is_drawback() {
+      "That's a drawback. Good riddance!"
+    } else {
+      "That's a good line!"
+    },
+    sheet.lines[model.pen].effect.label(),
+    sheet.lines[model.pen].effect.meaning(),
+    "Prep: retrace 1, copy 2, bin 1",
+  ]
+}
+
+fn expect_agreement(seed: u64, presses: [Press]) {
+  var state = App.new(seed), history = List<Model>()
+  var model = Model { deck: state.game.deck, prep: 8 }
+  expect_shown(type_keys(edit state, to_copy_room), model)
+  for press in presses {
+    model.press(press, edit history)
+    expect_shown(type_keys(edit state, keys_for(press)), model)
+    expect state.game.deck == model.deck
+  }
+}
+
+test "after each key, the deck, the preview and the notes are as a plain model says" {
+  var rng = random.new(each(0..20))
+  expect_agreement(rng.next(), List.filled_by(60, _ => Press.all[rng.below(Press.all.size)]))
+}
+
+// Random keys seldom get as far as these.
+test "the model also agrees about a blank card, the darkest ink and binning the last card" {
+  to_blank = List.filled_by(8, at => if at % 2 == 0 { Press.duplicate } else { :next_card })
+  expect_agreement(1, to_blank + [:line_down, :line_up, :retrace, :duplicate, :undo, :undo])
+  expect_agreement(1, List.filled(5, Press.retrace) + [:duplicate, :undo, :undo])
+  expect_agreement(1, [:previous_card, :duplicate, :next_card, :line_down, :bin, :undo])
+}
