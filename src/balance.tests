@@ -4,7 +4,7 @@ import ./card { Card }
 import ./report
 import ./term { Term, cost }
 
-type Strategy = never_copies | copies_blindly | breeds
+pub type Strategy = never_copies | copies_blindly | breeds
 
 fn board_value(board: Board, goal: BySubject) -> Int {
   var value = 3 * board.prep - 12 * board.noise
@@ -90,7 +90,7 @@ fn use_copy_room(edit game: Term, strategy: Strategy) {
   }
 }
 
-fn play_term(seed: u64, strategy: Strategy) -> Term {
+pub fn play_term(seed: u64, strategy: Strategy) -> Term {
   var game = Term.new(seed)
   while game.phase is not :over {
     while game.phase is :teaching(_, current)

@@ -1,6 +1,7 @@
 // The last screen.
 import extra/tui { Frame, Style }
 import ./effect { Subject }
+import ./goals { Week }
 import ./paint { paper, red_pen }
 import ./report { Grade }
 import ./term { Term }
@@ -27,9 +28,8 @@ pub fn draw(edit frame: Frame, game: Term) {
   number = "Term no. {game.seed}"
   frame.put(left + 55 - number.size, 3, number, paper)
   frame.put(margin, 4, "═".repeat(52), paper)
-  star_chart(edit frame, game)
+  star_chart(edit frame, game.weeks)
 
-  mark = report.overall_grade(game.weeks)
   on_offer = Subject.all.size * game.weeks.size
   frame.put(margin, 12, "Goals met   {game.stars()} of {on_offer}", paper)
   frame.put(
@@ -44,10 +44,7 @@ pub fn draw(edit frame: Frame, game: Term) {
     "Drawbacks   {report.drawbacks(game.deck)}, from {report.drawbacks(worksheets.originals)} at the start",
     paper,
   )
-  frame.put(margin, 16, "Overall     {mark.letter}", heading)
-  for down, part in large_letter(mark) { frame.put(margin + 42, 12 + down, part, red_pen) }
-  frame.put(margin, 18, mark.remark, Style { ..red_pen, italic: true })
-  frame.put(margin + 34, 19, "— The Head Teacher", paper)
+  verdict(edit frame, game.weeks)
 
   if report.best_worksheet(game.deck) is some(best) {
     frame.put(63, 3, "Best worksheet", paint.accent)
@@ -57,17 +54,25 @@ pub fn draw(edit frame: Frame, game: Term) {
   paint.key_help(edit frame, [("a", "another term"), ("q", "quit")])
 }
 
-fn star_chart(edit frame: Frame, game: Term) {
+fn star_chart(edit frame: Frame, weeks: [Week]) {
   frame.put(margin, 6, "Week", paper)
   frame.put(margin + 42, 6, "Grade", paper)
-  for at in 0..game.weeks.size { frame.put(margin + 12 + 3 * at, 6, "{at + 1}", paper) }
+  for at in 0..weeks.size { frame.put(margin + 12 + 3 * at, 6, "{at + 1}", paper) }
   for down, subject in Subject.all {
     row = 7 + down
     frame.put(margin, row, subject.title, heading)
-    for at, week in game.weeks {
+    for at, week in weeks {
       frame.put(margin + 12 + 3 * at, row, if week.has_star(subject) { "★" } else { "·" }, star)
     }
 
-    frame.put(margin + 42, row, report.subject_grade(game.weeks, subject).letter, red_pen)
+    frame.put(margin + 42, row, report.subject_grade(weeks, subject).letter, red_pen)
   }
+}
+
+fn verdict(edit frame: Frame, weeks: [Week]) {
+  mark = report.overall_grade(weeks)
+  frame.put(margin, 16, "Overall     {mark.letter}", heading)
+  for down, part in large_letter(mark) { frame.put(margin + 42, 12 + down, part, red_pen) }
+  frame.put(margin, 18, mark.remark, Style { ..red_pen, italic: true })
+  frame.put(margin + 34, 19, "— The Head Teacher", paper)
 }

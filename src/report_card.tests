@@ -1,0 +1,62 @@
+import ./app { App }
+import ./balance { Strategy }
+import ./player { read_card, text_at, type_keys, words_at }
+
+// Each grade's letter, with the fewest stars that earn it out of 24 and out of 8, and its picture.
+table Mark | letter: Str | of_24: Int | of_8: Int | remark_starts: Str | picture: Str {
+  a_plus   | "A+"        | 24         | 8         | "Flawless"         | "▄▀▀▄  ▄/█▄▄█ ▀█▀/█  █"
+  a        | "A"         | 21         | 7         | "A splendid"       | "▄▀▀▄/█▄▄█/█  █"
+  b        | "B"         | 17         | 6         | "Good"             | "█▀▀▄/█▀▀▄/█▄▄▀"
+  c        | "C"         | 14         | 5         | "Satisfactory"     | "▄▀▀▀/█/▀▄▄▄"
+  d        | "D"         | 10         | 4         | "Scraped"          | "█▀▀▄/█  █/█▄▄▀"
+  f        | "F"         | 0          | 0         | "The children"     | "█▀▀▀/█▀▀/█"
+}
+
+// Checks the stars and every grade against the record, and returns how many goals were met.
+fn expect_marks(screen: Str, weeks: [Week]) -> Int {
+  var total = 0
+  expect words_at(screen, 0, 6, 60) == "Week 1 2 3 4 5 6 7 8 Grade"
+  for at, title in ["Reading", "Sums", "Science"] {
+    stars = weeks.map(week => if week.taught[at] >= week.goal[at] { "★" } else { "·" })
+    met = stars.count(it => it == "★")
+    earned = Mark.all.first_where(mark => met >= mark.of_8) else panic("F needs no stars")
+    expect words_at(screen, 0, 7 + at, 60) == "{title} {stars.join(" ")} {earned.letter}"
+    total += met
+  }
+
+  overall = Mark.all.first_where(mark => total >= mark.of_24) else panic("F needs no stars")
+  expect words_at(screen, 0, 16, 60) == "Overall {overall.letter}"
+  expect [12, 13, 14].map(row => text_at(screen, 47, row, 13)).join("/") == overall.picture
+  expect text_at(screen, 0, 18, 60).starts_with(overall.remark_starts)
+  total
+}
+
+// No simulated player earns the top grades, so these weeks are made up.
+test "every total of stars gets its own grade, large letter and remark" {
+  stars = each(0..=24)
+  var weeks = List.filled(8, Week { goal: [3, 5, 7], taught: [2, 4, 6] })
+  for at in 0..stars { weeks[at % 8].taught[at / 8] += 1 }
+
+  var frame = Frame.new((80, 24))
+  star_chart(edit frame, weeks)
+  verdict(edit frame, weeks)
+  expect expect_marks(frame.text(), weeks) == stars
+}
+
+test "the report card is that of the term that was played" {
+  seed: u64 = each(0, 1, 2)
+  game = balance.play_term(seed, each(Strategy.all))
+  var state = App { game }
+  screen = type_keys(edit state, "")
+  stars = expect_marks(screen, game.weeks)
+  copies = game.deck.count(sheet => sheet.generation > 0)
+  drawbacks = game.deck.sum(sheet => sheet.lines.count(line => line.effect.is_drawback()))
+  expect text_at(screen, 22, 0, 58) == "End of term · ★ {stars}"
+  expect words_at(screen, 0, 3, 60) == "REPORT CARD Term no. {seed}"
+  expect [12, 13, 14].map(row => words_at(screen, 0, row, 47)) == [
+    "Goals met {stars} of 24",
+    "Copies {copies} of {game.deck.size} cards",
+    "Drawbacks {drawbacks}, from 20 at the start",
+  ]
+  expect read_card(screen, 62, 4) == report.best_worksheet(game.deck)
+}
