@@ -12,15 +12,46 @@ pub type Prompt = help | confirm_quit | confirm_moving_on
 // How things stood before a job. The copy room hides nothing, so taking a job back is fair.
 data Snapshot { game: Term, selected: Size, line: Size }
 
-pub data App {
-  game: Term,
-  prompt: Prompt? = none,
-  selected: Size = 0,  // a position in `cards()`
-  line: Size = 0,  // the line of that card that the pen is on
-  notice: Text = "",  // the answer to the last key
+// The screens can read the term, but only a key changes it.
+pub type App {
+  pub readonly game: Term,
+  pub prompt: Prompt? = none,
+  pub readonly selected: Size = 0,  // a position in `cards()`
+  pub readonly line: Size = 0,  // the line of that card that the pen is on
+  pub readonly notice: Text = "",  // the answer to the last key
   undo_history: List<Snapshot> = [],  // for this visit to the copy room
-  crank: Size = 0,  // the quarter turns that the duplicator has still to be shown making
-  has_quit: Bool = false,
+  pub crank: Size = 0,  // the quarter turns that the duplicator has still to be shown making
+  pub readonly has_quit: Bool = false,
+}
+  // Undo can't reach back past the copy room's door, to take back a play or a week.
+  claim every earlier in @undo_history { is_same_visit(earlier.game, @game) }
+
+spec fn is_same_visit(was: Term, now: Term) -> Bool {
+  was.phase is :copying(_)
+    and now.phase is :copying(_)
+    and was.seed == now.seed
+    and was.weeks == now.weeks
+}
+
+// The term after a move, which is the same term if that's refused. Only claims use this.
+fn after(game: Term, move: Move) -> Term {
+  var next = copy game
+  next.make(move) catch _ {}
+  next
+}
+
+// The move that a key asks for, if any.
+spec fn App.move_for(self, key: Key) -> Move? {
+  match (@prompt, @game.phase, key) {
+    (some(:confirm_moving_on), _, :char('y' | 'Y')) => :next
+    (none, :teaching(_, current), :enter | :char(' ' | 'n')) if current.is_over() => :next
+    (none, :teaching(..), :enter | :char(' ')) => :play(@selected)
+    (none, :copying(_), :char('r')) => :work(:retrace(@line), @selected)
+    (none, :copying(_), :char('c')) => :work(:duplicate, @selected)
+    (none, :copying(_), :char('b')) => :work(:bin, @selected)
+    (none, :copying(0), :char('n')) => :next
+    else => none
+  }
 }
 
 pub fn App.new(seed: u64) -> App { App { game: Term.new(seed) } }
@@ -31,6 +62,35 @@ pub fn App.cards(self) -> [Card] {
 }
 
 pub fn App.press(edit self, key: Key) {
+  // A key makes its move on the selected card and line. Otherwise only undo and another term change
+  // the game.
+  claim match ((old self).move_for(key), old @prompt, old @game.phase, key) {
+    (some(move), _, _, _) => identical(@game, after(old @game, move))
+    (none, none, :copying(_), :char('u')) if (old @undo_history).last() is some(earlier) =>
+      identical(@game, earlier.game) and identical(@undo_history + [earlier], old @undo_history)
+    (none, none, :over, :char('a')) =>
+      @game.seed == (old @game.seed) +% 1 and @game.weeks.is_empty()
+    else => identical(@game, old @game) and identical(@undo_history, old @undo_history)
+  }
+
+  // What undo goes back to is the whole term as it was before the job, so its prep comes back too.
+  claim if (old self).move_for(key) is some(:work(..)) {
+    if identical(@game, old @game) {
+      identical(@undo_history, old @undo_history)
+    } else {
+      identical(
+        @undo_history,
+        old @undo_history
+          + [Snapshot { game: old @game, selected: old @selected, line: old @line }],
+      )
+    }
+  }
+
+  // A term that's under way is only abandoned by a y.
+  claim if @has_quit and not old @has_quit {
+    old @game.phase is :over or (old @prompt is :confirm_quit and key is :char('y' | 'Y'))
+  }
+
   @notice.clear()
   if @prompt.take() is some(prompt) { return @answer(prompt, key) }
   match key {
@@ -109,13 +169,14 @@ fn App.step_card(edit self, by: Int) {
 }
 
 fn App.move_on(edit self) {
-  if not @attempt(:next) { return }
-  @select(0)
   @undo_history.clear()
+  if @attempt(:next) { @select(0) }
 }
 
 // Makes the move and returns true, or else says why it's refused.
 fn App.attempt(edit self, move: Move) -> Bool {
+  proved require move is not :next or @undo_history.is_empty()
+
   @game.make(move) catch refusal {
     @notice = refusal.message
     return false

@@ -1,4 +1,3 @@
-import ./app { App }
 import ./balance { Strategy }
 import ./player { read_card, text_at, type_keys, words_at }
 
@@ -46,8 +45,9 @@ test "every total of stars gets its own grade, large letter and remark" {
 test "the report card is that of the term that was played" {
   seed: u64 = each(0, 1, 2)
   game = balance.play_term(seed, each(Strategy.all))
-  var state = App { game }
-  screen = type_keys(edit state, "")
+  var frame = Frame.new((80, 24))
+  draw(edit frame, game)
+  screen = frame.text()
   stars = expect_marks(screen, game.weeks)
   copies = game.deck.count(sheet => sheet.generation > 0)
   drawbacks = game.deck.sum(sheet => sheet.lines.count(line => line.effect.is_drawback()))

@@ -87,7 +87,7 @@ test "the report card shows the goals that were met, and their grades" {
       state.press(:enter)
     }
 
-    if state.game.phase is :copying(_) { state.game.make(:next) }
+    if state.game.phase is :copying(_) { _ = type_keys(edit state, "ny") }
   }
 
   rows = type_keys(edit state, "").lines().map(line => line.words().list().join(" "))
@@ -148,7 +148,7 @@ test "nothing is thrown away without a y" {
 
 test "the report card stays up until the player starts another term or quits" {
   var state = App.new(1)
-  while state.game.phase is not :over { state.game.make(:next) }
+  while state.game.phase is not :over { _ = type_keys(edit state, "ny") }
   expect type_keys(edit state, "\r ny").contains("REPORT CARD")
   expect type_keys(edit state, "a").contains("Week 1 of 8") and state.game.seed == 2
 }
