@@ -25,6 +25,17 @@ pub type App {
 }
   // Undo can't reach back past the copy room's door, to take back a play or a week.
   claim every earlier in @undo_history { is_same_visit(earlier.game, @game) }
+  claim every earlier in @undo_history { points_at(earlier.game, earlier.selected, earlier.line) }
+  claim points_at(@game, @selected, @line)
+
+// The selection is on a card that's on the desk, and the pen is on one of its lines, unless there
+// are none. The screens look both up without checking.
+spec fn points_at(game: Term, selected: Int, line: Int) -> Bool {
+  match game.phase {
+    :teaching(_, current) => line == 0 and 0 <= selected < max(current.hand.size, 1)
+    else => 0 <= selected < game.deck.size and 0 <= line < max(game.deck[selected].lines.size, 1)
+  }
+}
 
 spec fn is_same_visit(was: Term, now: Term) -> Bool {
   was.phase is :copying(_)
@@ -57,8 +68,10 @@ spec fn App.move_for(self, key: Key) -> Move? {
 pub fn App.new(seed: u64) -> App { App { game: Term.new(seed) } }
 
 // The cards that are on the desk.
-pub fn App.cards(self) -> [Card] {
-  if @game.phase is :teaching(_, current) { current.hand } else { @game.deck }
+pub fn App.cards(self) -> [Card] { on_desk(@game) }
+
+fn on_desk(game: Term) -> [Card] {
+  if game.phase is :teaching(_, current) { current.hand } else { game.deck }
 }
 
 pub fn App.press(edit self, key: Key) {
@@ -125,6 +138,8 @@ fn App.press_in_class(edit self, key: Key, is_over: Bool) {
 }
 
 fn App.press_in_copy_room(edit self, key: Key, prep: Size) {
+  proved require @game.phase is :copying(_)
+
   match key {
     :up => @step_line(-1)
     :down => @step_line(1)
@@ -146,7 +161,7 @@ fn App.work(edit self, job: Job) {
   match job {
     :retrace(_) => @notice = "You go over the line again, pressing hard."
     :duplicate => @notice = "Ka-chunk! A cool, damp copy of {title} lands beside its parent."
-    :bin => (@notice, @line) = ("{title} goes in the bin.", 0)
+    :bin => @notice = "{title} goes in the bin."
   }
 }
 
@@ -156,9 +171,15 @@ fn App.undo(edit self) {
   @notice = "Undone. Nobody saw."
 }
 
-fn App.select(edit self, at: Size) { (@selected, @line) = (at, 0) }
+fn App.select(edit self, at: Size) {
+  proved require points_at(@game, at, 0)
+
+  (@selected, @line) = (at, 0)
+}
 
 fn App.step_line(edit self, by: Int) {
+  proved require @game.phase is :copying(_)
+
   count = @cards()[@selected].lines.size
   if count > 0 { @line = (@line + by).floor_mod(count) }
 }
@@ -170,12 +191,14 @@ fn App.step_card(edit self, by: Int) {
 
 fn App.move_on(edit self) {
   @undo_history.clear()
-  if @attempt(:next) { @select(0) }
+  @select(0)
+  _ = @attempt(:next)
 }
 
 // Makes the move and returns true, or else says why it's refused.
 fn App.attempt(edit self, move: Move) -> Bool {
-  proved require move is not :next or @undo_history.is_empty()
+  proved require move is not :next or (@undo_history.is_empty() and @selected == 0 and @line == 0)
+  proved require if move is :play(at) | :work(_, at) { at == @selected }
 
   @game.make(move) catch refusal {
     @notice = refusal.message
@@ -183,6 +206,7 @@ fn App.attempt(edit self, move: Move) -> Bool {
   }
 
   // The last card in the row may have just left it.
-  if @selected > 0 and @selected == @cards().size { @select(@selected - 1) }
+  if @selected > 0 and @selected == on_desk(@game).size { @selected -= 1 }
+  if move is :work(:bin, _) { @line = 0 }
   true
 }
