@@ -1,5 +1,5 @@
 import random
-import ./player { down, left, right, to_copy_room, type_keys, up }
+import ./player { down, left, read_card, right, text_at, to_copy_room, type_keys, up }
 
 fn screen_after(keys: Str) -> Text {
   var state = App.new(1)
@@ -134,6 +134,20 @@ test "? shows the rules, and the key that closes them does nothing else" {
   expect screen_after("?\r") == screen_after("")
 }
 
+test "the rules give the real numbers, and show a tie going to the lowest line" {
+  screen = screen_after("?")
+  for fact in [
+    "8 weeks", "5 cards", "3 periods", "8 prep", "Retrace (1)", "Copy (2)", "Bin (1)",
+    "10 are left",
+  ] {
+    expect screen.contains(fact)
+  }
+
+  parent = read_card(screen, 2, 14) else panic("there's no example")
+  expect parent.lines.map(line => line.ink) == [2, 2, 4]
+  expect read_card(screen, 24, 14)?.lines == [parent.lines[0], parent.lines[2]]
+}
+
 test "nothing is thrown away without a y" {
   expect screen_after("n").contains("End the lesson early?")
   expect screen_after("nn") == screen_after("")
@@ -158,6 +172,15 @@ test "a window of any size can be drawn, and one that's too small says so" (colu
   screen = type_keys(edit state, "", (Int(columns), Int(rows)))
   expect screen.contains("FADING PURPLE COPIES") == (columns >= 80 and rows >= 24)
   if 22 <= columns < 80 and rows >= 2 { expect screen.contains("at least 80 by 24") }
+}
+
+test "a larger window has the same page in its middle" {
+  var state = App.new(1)
+  page = type_keys(edit state, each("", "?", to_copy_room))
+  large = type_keys(edit state, "", (100, 30))
+  for row in 0..24 {
+    expect text_at(large, 10, 3 + row, 80) == text_at(page, 0, row, 80)
+  }
 }
 
 // Each seed leans on different keys, so some terms end with a big deck, and some with blank cards.

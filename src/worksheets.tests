@@ -16,6 +16,20 @@ test "a printing changes only the ink" (seed: u64) {
   expect effects(deck) == effects(originals) and deck != originals
 }
 
+test "a line is printed in each ink within a step of its own, and never in the darkest" {
+  printings = List.filled_by(60, seed => {
+    var rng = random.new(u64(seed))
+    print(edit rng)
+  })
+
+  for place, original in originals {
+    for at, line in original.lines {
+      inks = Set.of(printings.map(deck => deck[place].lines[at].ink))
+      expect inks.keys().sorted() == [1, 2, 3, 4].filter(ink => (ink - line.ink).abs() <= 1)
+    }
+  }
+}
+
 test "any card can be bred down to just its good lines" (seed: u64) {
   var rng = random.new(seed)
   for original in print(edit rng) {
