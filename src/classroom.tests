@@ -31,6 +31,17 @@ test "the chalkboard shows each goal, and what the card would do to it" {
   ]
 }
 
+test "the chalkboard picks out gains in yellow, and losses in red" {
+  var frame = Frame.new((80, 24))
+  now = Board { taught: [4, 2, 3], periods: 2, prep: 6 }
+  chalkboard(edit frame, [4, 6, 8], now, Board { taught: [4, 5, 1], noise: 1, prep: 7 })
+  runs = frame.runs().flat_map(row => row.map(run => run))
+  gains = runs.filter(run => run.style == yellow_chalk).map(run => run.text)
+  losses = runs.filter(run => run.style == setback).map(run => run.text)
+  expect gains == ["★", "▒▒▒", "+3", "+1"]
+  expect losses == ["-2", "+1", "▒▒", "-2"]
+}
+
 test "the forecast says what each kind of line does" {
   start = Board { taught: [4, 0, 1], noise: 3, periods: 2, prep: 6 }
   expect forecast_of([:hush(3), :stop_if_noisy, :muddle(:science, 2), :stop, :noise], start)[1..]

@@ -47,3 +47,19 @@ test "--seed chooses the term, and anything but a number is refused" {
   Stdin.after(2s, "q")
   expect main() == 0 and Stdout.out.contains("Term no. 18446744073709551615")
 }
+
+// Skips to the report card, and returns the number that's printed on it.
+fn term_number() -> Text {
+  Stdout.out.clear()
+  Stdin.after(1s, " {"ny".repeat(31)}")
+  Stdin.after(2s, "q")
+  expect main() == 0
+  output = Stdout.out.utf8_lossy()
+  (_, some(rest)) = output.cut_text("Term no. ") else panic("there's no report card")
+  rest[..rest.skip(0, ascii_set("0123456789"))]
+}
+
+test "without --seed, each run has a term of its own" {
+  run_as_written()
+  expect term_number() != term_number()
+}
