@@ -28,25 +28,54 @@ It needs a terminal of at least 80 by 24. The first screen gives the rules.
 ## What's proved
 - A copy has exactly its parent's lines, in order, minus the faintest, and a tie goes to the lowest
   line. The card that joins the deck is the one that the rules previewed, and its parent is unchanged.
-- A card that's played resolves the lines that it has, and no others, from top to bottom. Each line
-  starts where the one above left off. A card with no drawbacks never sets the class back.
-- The deck only changes by copying, binning or retracing the chosen card, and never has fewer than
-  ten cards. Every card in a hand is one of the deck's.
+- A card that's played spends its period, and then resolves the lines that it has, and no others, from
+  top to bottom. Each line starts where the one above left off, and one that's skipped does nothing.
+  The lines of a card with no drawbacks never set the class back.
+- Each lesson has three periods, and deals five cards with the rest of the deck in the pile. No card
+  is left out, dealt twice or played twice.
+- Any card in the hand can be played while there's a period left. It's the one that leaves the hand,
+  and a card is drawn for each time that a Draw 1 happens, while the pile lasts.
+- A term starts with ten cards, and never has fewer. A move only changes the deck by copying, binning
+  or retracing the chosen card.
 - Retracing darkens the chosen line by one step, and changes no other.
 - A job in the copy room is done just when it's possible and there's prep for it, and is paid for
   once. A move that's refused changes nothing.
-- Moving on is never refused before the report card, and always brings it a step nearer. Each play
-  leaves one card fewer to play in that lesson.
-- Friday's board goes on the record unchanged, and the stars count just the goals that were met.
+- The board carries over between a week's lessons, less a point of noise. Friday's prep goes to the
+  copy room, and Monday starts quiet, with nothing taught and 8 prep.
+- Moving on is never refused before the report card, and always brings it a step nearer.
+- A week's goals are the same from the copy room before it to its Friday. Friday's board goes on the
+  record unchanged, the stars count just the goals that were met, and each grade is the best that
+  those stars are enough for.
+- The keys that play, retrace, copy and bin act on the selected card and line, which always exist
+  unless the hand is empty or the card is blank. Quitting mid-term by q, ending a lesson early and
+  leaving prep unspent each need a y.
+- Undo puts the term back just as it was before the last job, and can't reach outside this visit to
+  the copy room.
 
-The proofs are of the rules, and cover the calls that return.
+The proofs stop at the screen. They cover the rules and what a key does to them, and nothing that's
+drawn. They also cover only the calls that return, so it isn't proved that the game never crashes.
+
+## What's checked as it runs
+Any index, sum or precondition that the compiler can't prove safe is checked each time, and stops
+that key with a panic rather than giving a wrong answer.
 
 ## What's only tested
-- How much each effect does, against a plain model, and how the stars add up to grades.
-- The keys, undo and all of the drawing. That includes that the preview on the screen looks just like
-  the copy that lands on the desk, and that whole terms of random keys don't crash.
+- How much each effect other than Draw 1 does, against a plain model.
+- The numbers in the tables: the prices of jobs, the weeks' goals, the grades' percentages and how
+  far the originals' inks vary. Also that a shuffle can put any card anywhere in the hand.
+- All of the drawing, which the tests read back from the screen as a player would:
+  - Each card has the lines, order, inks and × marks of the card that the rules hold.
+  - Enter does what the chalkboard and the forecast promised, over whole terms of random play.
+  - The copy room's deck, preview and notes match a plain model after each key, and its noticeboard
+    matches Friday's chalkboard and the next Monday's.
+  - The report card has the right stars, grades, large letter and remark for every total of stars.
+- Where the arrow keys move the selection, which card is the best worksheet, the command line, and
+  that whole terms of random keys don't crash.
 - The balance. A simulated player who never copies, or copies blindly, usually gets a D, and one who
   breeds cards while looking a single copy ahead usually gets a B.
+
+Nothing checks the wording that explains each effect, or the colors, apart from the chalkboard's gains
+and losses.
 
 ## The code
 | In src/ | What it has |
@@ -56,3 +85,5 @@ The proofs are of the rules, and cover the calls that return.
 | goals, term, refusal, report | The weeks, the moves and the grades |
 | app | What each key does |
 | view, paint, classroom, copy_room, report_card, help | The screens |
+
+A module's tests are beside it. player.tests has the helpers that type keys and read the screen.
