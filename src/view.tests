@@ -174,6 +174,12 @@ test "a window of any size can be drawn, and one that's too small says so" (colu
   if 22 <= columns < 80 and rows >= 2 { expect screen.contains("at least 80 by 24") }
 }
 
+test "Enter plays no card while the window is too small to show the hand" {
+  var state = App.new(1)
+  expect type_keys(edit state, "\r", (79, 24)).contains("Please make the window")
+  expect type_keys(edit state, "") == screen_after("")
+}
+
 test "a larger window has the same page in its middle" {
   var state = App.new(1)
   page = type_keys(edit state, each("", "?", to_copy_room))
