@@ -180,6 +180,23 @@ test "Enter plays no card while the window is too small to show the hand" {
   expect type_keys(edit state, "") == screen_after("")
 }
 
+test "a key acts just when its screen can be seen, however the window is resized" {
+  seed = u64(each(0..12))
+  var rng = random.new(seed), state = App.new(seed), seen = App.new(seed)
+  var session = ui.Session.new((80, 24))
+  keys = [left, right, down, up, "\r", " ", "r", "c", "b", "u", "?", "q", "n", "y", "ny", "a"]
+  for _ in 0..150 {
+    session.resize([(80, 24), (81, 25), (79, 24), (80, 23), (200, 5), (0, 0)][rng.below(6)])
+    frame = session.render((edit provider) => with ui.View = edit provider { show(edit state) })
+    typed = rng.choice(keys) else panic("there are no keys")
+    session.send_keys(typed)
+    _ = session.render((edit provider) => with ui.View = edit provider { show(edit state) })
+    if frame.text().contains("FADING PURPLE COPIES") { _ = type_keys(edit seen, typed) }
+    expect type_keys(edit state, "") == type_keys(edit seen, "") and state.has_quit == seen.has_quit
+    if state.has_quit { break }
+  }
+}
+
 test "a larger window has the same page in its middle" {
   var state = App.new(1)
   page = type_keys(edit state, each("", "?", to_copy_room))
