@@ -11,22 +11,31 @@ import ./report_card
 const quarter_turn = 80ms
 
 pub fn show(edit state: App) {
+  ui.with_size((columns, rows) => {
+    // A play can't be undone, so the game takes no keys while it's out of sight.
+    if fits_page(columns, rows) { take_keys(edit state) }
+    if state.crank > 0 and ui.every("crank", quarter_turn) { state.crank -= 1 }
+    ui.canvas((edit frame) => draw(edit frame, state))
+  })
+}
+
+fn fits_page(columns: Size, rows: Size) -> Bool { columns >= page_columns and rows >= page_rows }
+
+fn take_keys(edit state: App) {
   ui.intercept_keys(event => {
     :key(key, :plain) = event else return false
     state.press(key)
     if state.has_quit { ui.quit() }
     true
   })
-
-  if state.crank > 0 and ui.every("crank", quarter_turn) { state.crank -= 1 }
-  ui.canvas((edit frame) => draw(edit frame, state))
 }
 
 fn draw(edit frame: Frame, state: App) {
   paint.fill(edit frame, 0, 0, frame.columns, frame.rows, paint.plain)
-  if frame.columns < page_columns or frame.rows < page_rows {
+  if not fits_page(frame.columns, frame.rows) {
     frame.put(0, 0, "Please make the window", paint.plain)
     frame.put(0, 1, "at least {page_columns} by {page_rows}.", paint.plain)
+    frame.put(0, 2, "Ctrl-C quits.", paint.plain)
     return
   }
 

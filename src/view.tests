@@ -172,6 +172,7 @@ test "a window of any size can be drawn, and one that's too small says so" (colu
   screen = type_keys(edit state, "", (Int(columns), Int(rows)))
   expect screen.contains("FADING PURPLE COPIES") == (columns >= 80 and rows >= 24)
   if 22 <= columns < 80 and rows >= 2 { expect screen.contains("at least 80 by 24") }
+  if 22 <= columns < 80 and rows >= 3 { expect screen.contains("Ctrl-C quits.") }
 }
 
 test "Enter plays no card while the window is too small to show the hand" {
