@@ -2,6 +2,7 @@
 import sockets { FakeSignals }
 import system { FakeEnv, FakeLog, FakeStdin, FakeStdout }
 import unix { FakeTerminal }
+import extra/tui
 
 with Env = FakeEnv.new(),
   Log = FakeLog.new(),
@@ -62,4 +63,25 @@ fn term_number() -> Text {
 test "without --seed, each run has a term of its own" {
   run_as_written()
   expect term_number() != term_number()
+}
+
+// Runs the game with each of `keys` typed a second apart, and returns the screen that they leave.
+fn screen_after(keys: [Str]) -> Text {
+  Stdout.out.clear()
+  Env.arguments = ["--seed", "1"]
+  for at, key in keys { Stdin.after(1s * (at + 1), key) }
+  Stdin.after(1s * (keys.size + 1), "\x03")
+  expect main() == 130
+
+  // The last frame is the one from just before the terminal is put back.
+  output = Stdout.out.utf8_lossy()
+  (drawn, some(_)) = output.cut_text("\x1b[?1049l") else panic("the terminal wasn't put back")
+  var pane = tui.Pane.new(80, 24, 0)
+  _ = pane.push(drawn.bytes)
+  pane.frame(0).text()
+}
+
+test "Alt-Enter on the rules screen plays no card" {
+  run_as_written()
+  expect screen_after(["\x1b\r", "x"]).contains("Periods left 3")
 }
