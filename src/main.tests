@@ -3,6 +3,7 @@ import sockets { FakeSignals }
 import system { FakeEnv, FakeLog, FakeStdin, FakeStdout }
 import unix { FakeTerminal }
 import extra/tui
+import ./player { to_copy_room }
 
 with Env = FakeEnv.new(),
   Log = FakeLog.new(),
@@ -84,4 +85,14 @@ fn screen_after(keys: [Str]) -> Text {
 test "Alt-Enter on the rules screen plays no card" {
   run_as_written()
   expect screen_after(["\x1b\r", "x"]).contains("Periods left 3")
+}
+
+test "a key that's pressed with Alt or Ctrl does nothing, on any screen" {
+  run_as_written()
+  to_screen = each("", " ", " n", " q", " {to_copy_room}c", " {"ny".repeat(31)}")
+  with_alt = "\r ?abcnqruy".char_list().map(key => "\x1b{key}")
+  with_ctrl = "abnqruy".bytes.map(letter => "{Char(letter & 0x1f)}")
+  arrows: List<Text> = ["\x1b[1;3B", "\x1b[1;3C", "\x1b[1;5B", "\x1b[1;5C"]
+  before = screen_after([to_screen])
+  for chord in with_alt + with_ctrl + arrows { expect screen_after([to_screen, chord]) == before }
 }
