@@ -36,5 +36,6 @@
 - Jobs can be undone until the next week starts. Plays can't.
 - A+ needs all of the stars, A 85%, B 70%, C 55% and D 40%, for a subject and for the term alike.
 - Quitting mid-term, ending a lesson early and leaving prep unspent each need a y. Ctrl-C quits at once.
+- A game key that's pressed with Alt or Ctrl does nothing, even where any key would do.
 - While the window is under 80 by 24 the game is hidden and takes no keys, though Ctrl-C still quits.
 - A term isn't saved. "Another term" is the one with the next number.

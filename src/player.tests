@@ -16,7 +16,7 @@ pub const to_copy_room = "nynyny"
 // Types the keys, and returns the text on the screen. A Session runs the view with no terminal.
 pub fn type_keys(edit state: App, keys: Str, size: (Int, Int) = (80, 24)) -> Text {
   var session = ui.Session.new(size)
-  session.send_keys(keys, uses_alt: false)
+  session.send_keys(keys)
   session.render((edit provider) => with ui.View = edit provider { view.show(edit state) }).text()
 }
 

@@ -229,3 +229,9 @@ test "a card can be copied until it's blank, and no further" {
   expect type_keys(edit state, "n{to_copy_room}{right.repeat(4)}c").contains("can't be copied")
   expect type_keys(edit state, "r").contains("There's no line there.")
 }
+
+test "Esc by itself closes the rules, and answers no" {
+  var state = App.new(1)
+  _ = type_keys(edit state, each("?", "n", "q"))
+  expect type_keys(edit state, "\x1b") == screen_after("")
+}
