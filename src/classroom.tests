@@ -62,6 +62,12 @@ test "the forecast says what each kind of line does" {
   expect forecast_of([], start)[1..] == ["The class stares at a blank sheet."]
 }
 
+// A third copy of Times Tables can be just this.
+test "Next twice promises nothing once the lines below it have faded" {
+  expect forecast_of([:teach(:sums, 2), :next_twice], Board {})[2]
+    == "Next twice   there's no line below it, so nothing happens"
+}
+
 // The chalkboard's six numbers, in the forecast's words for them.
 const tallies: [Str; 6] = [
   "Reading",
