@@ -2,6 +2,7 @@ import random
 import ./card { Line }
 import ./effect { Effect }
 import ./player { number, pick_card, read_desk, take_turn, text_at, type_keys, words_at }
+import ./worksheets
 
 fn forecast_of(effects: [Effect], start: Board) -> List<Text> {
   var frame = Frame.new((80, 24))
@@ -66,6 +67,29 @@ test "the forecast says what each kind of line does" {
 test "Next twice promises nothing once the lines below it have faded" {
   expect forecast_of([:teach(:sums, 2), :next_twice], Board {})[2]
     == "Next twice   there's no line below it, so nothing happens"
+}
+
+// Any of the lines can fade, so this takes every choice of them from each original.
+test "what the forecast says about the lines below is what becomes of them" {
+  original = worksheets.originals[each(0..10)]
+  for survivors in 1..1 << original.lines.size {
+    var effects = List<Effect>()
+    for at, line in original.lines {
+      if (survivors >> at) & 1 == 1 { effects.push(line.effect) }
+    }
+
+    for noise in 0..=1 {
+      rows = forecast_of(effects, Board { noise })[1..]
+      for at, row in rows {
+        below = rows.get(at + 1)
+        expect row.contains("happens twice") == (below is some(next) and next.contains("twice: "))
+        if below is some(next) {
+          is_stopped = row.contains("stops here") or row.contains("never reached")
+          expect next.contains("never reached") == is_stopped
+        }
+      }
+    }
+  }
 }
 
 // The chalkboard's six numbers, in the forecast's words for them.
