@@ -106,16 +106,17 @@ fn forecast(edit frame: Frame, title: Str, steps: [Step]) {
     }
 
     times = if step.reach is :twice { "twice: " } else { "" }
+    is_last = at == steps.size - 1
     frame.put(
       4,
       forecast_row + 1 + at,
-      "{step.effect.label().pad_end(13)}{times}{outcome(step)}",
+      "{step.effect.label().pad_end(13)}{times}{outcome(step, is_last)}",
       style,
     )
   }
 }
 
-fn outcome(step: Step) -> Text {
+fn outcome(step: Step, is_last: Bool) -> Text {
   if step.reach is :skipped { return "never reached" }
   was = step.before
   now = step.after
@@ -130,6 +131,7 @@ fn outcome(step: Step) -> Text {
     :extra_period | :overrun => "periods left {was.periods} → {now.periods}"
     :extra_prep | :marking => "prep for the copy room {was.prep} → {now.prep}"
     :draw => "draw a card, if the pile has any left"
+    :next_twice if is_last => "there's no line below it, so nothing happens"
     :next_twice => "the next line happens twice"
     :stop => "the card stops here"
     :stop_if_noisy => if was.noise > 0 {
