@@ -148,6 +148,12 @@ test "the rules give the real numbers, and show a tie going to the lowest line" 
   expect read_card(screen, 24, 14)?.lines == [parent.lines[0], parent.lines[2]]
 }
 
+test "the rules say when noise drops, and don't promise a copy room after the last week" {
+  screen = screen_after("?")
+  expect screen.contains("drops 1 between lessons, and each week starts quiet")
+  expect not screen.contains("After each week")
+}
+
 test "nothing is thrown away without a y" {
   expect screen_after("n").contains("End the lesson early?")
   expect screen_after("nn") == screen_after("")
