@@ -154,6 +154,28 @@ test "the rules say when noise drops, and don't promise a copy room after the la
   expect not screen.contains("After each week")
 }
 
+test "what the rules say about the calendar is what happens in a term that's played" {
+  var state = App.new(each(0, 1, 2)), drops = Set<Int>(), mondays = Set<Int>(), visits = 0
+  while state.game.phase is not :over {
+    was = copy state.game.phase
+    if was is :copying(_) { _ = type_keys(edit state, "ny") } else { state.press(:enter) }
+    match (was, state.game.phase) {
+      (:teaching(day, ended), :teaching(next, begun)) if next != day and ended.board.noise > 0 =>
+        _ = drops.add(ended.board.noise - begun.board.noise)
+      (:copying(_), :teaching(_, begun)) => _ = mondays.add(begun.board.noise)
+      (_, :copying(_)) => visits += 1
+      else => {}
+    }
+  }
+
+  rules = screen_after("?")
+  weeks = state.game.weeks.size
+  expect rules.contains("The term has {weeks} weeks.")
+  expect drops.size == 1 and rules.contains("drops {drops.keys()[0]} between lessons")
+  expect rules.contains("each week starts quiet") == (mondays.keys() == [0])
+  expect rules.contains("Between weeks you have") == (visits == weeks - 1)
+}
+
 test "nothing is thrown away without a y" {
   expect screen_after("n").contains("End the lesson early?")
   expect screen_after("nn") == screen_after("")
