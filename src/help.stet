@@ -21,22 +21,23 @@ pub fn draw(edit frame: Frame) {
     "The term has {weeks_in_term} weeks. Meet a subject's goal by Friday and you earn a star.",
     "A week has three lessons. Each deals {hand_size} cards, and has {periods_per_lesson} periods to play them.",
     "A card's lines happen from top to bottom, and those marked × are drawbacks.",
-    "Each point of noise takes 1 off every teaching line. It drops 1 overnight.",
+    "Each point of noise takes 1 off every teaching line.",
+    "Noise drops 1 between lessons, and each week starts quiet.",
   ])
-  section(edit frame, 8, "In the copy room", [
-    "After each week you have {weekly_prep} prep, give or take your cards. It doesn't keep.",
+  section(edit frame, 9, "In the copy room", [
+    "Between weeks you have {weekly_prep} prep, give or take your cards. It doesn't keep.",
     "Retrace ({cost(:retrace(0))}) darkens a line. The number on its left is its ink.",
     "Copy ({cost(:duplicate)}) adds a card without its faintest line. In a tie, the lowest goes.",
     "Bin ({cost(:bin)}) throws a card away, as long as {smallest_deck} are left.",
   ])
 
-  paint.card(edit frame, 2, 14, example)
-  frame.put(19, 17, "═══▷", paint.accent)
-  paint.card(edit frame, 24, 14, example.duplicate() else panic("the example is blank"))
-  frame.put(43, 15, "Retrace the good lines until a", paint.plain)
-  frame.put(43, 16, "drawback is the faintest, and copy.", paint.plain)
-  frame.put(43, 18, "Then copy the copy, until only the", paint.plain)
-  frame.put(43, 19, "good lines are left.", paint.plain)
+  paint.card(edit frame, 2, 15, example)
+  frame.put(19, 18, "═══▷", paint.accent)
+  paint.card(edit frame, 24, 15, example.duplicate() else panic("the example is blank"))
+  frame.put(43, 16, "Retrace the good lines until a", paint.plain)
+  frame.put(43, 17, "drawback is the faintest, and copy.", paint.plain)
+  frame.put(43, 19, "Then copy the copy, until only the", paint.plain)
+  frame.put(43, 20, "good lines are left.", paint.plain)
   paint.key_help(edit frame, [("Any key", "to the game")])
 }
 

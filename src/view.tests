@@ -143,9 +143,9 @@ test "the rules give the real numbers, and show a tie going to the lowest line" 
     expect screen.contains(fact)
   }
 
-  parent = read_card(screen, 2, 14) else panic("there's no example")
+  parent = read_card(screen, 2, 15) else panic("there's no example")
   expect parent.lines.map(line => line.ink) == [2, 2, 4]
-  expect read_card(screen, 24, 14)?.lines == [parent.lines[0], parent.lines[2]]
+  expect read_card(screen, 24, 15)?.lines == [parent.lines[0], parent.lines[2]]
 }
 
 test "the rules say when noise drops, and don't promise a copy room after the last week" {
