@@ -40,7 +40,7 @@ pub type Term {
   rng: Rng,
 }
   claim @weeks.size <= weeks_in_term and (@phase is :over) == (@weeks.size == weeks_in_term)
-  claim @deck.size >= smallest_deck
+  claim @deck.size >= 10
   // Every card that's dealt or drawn is one of the deck's, and none is there twice.
   claim if @phase is :teaching(_, current) { current.is_dealt_from(@deck) }
   // Whatever is added later, the goals are fixed, the record only grows, and the deck only changes
@@ -105,9 +105,9 @@ pub spec fn Term.stages_left(self) -> Int {
 
 spec fn can_do(job: Job, deck: [Card], at: Int) -> Bool {
   0 <= at < deck.size and match job {
-    :retrace(line) => line < deck[at].lines.size and deck[at].lines[line].ink < card.darkest_ink
+    :retrace(line) => line < deck[at].lines.size and deck[at].lines[line].ink < 5
     :duplicate => deck[at].lines.size > 0
-    :bin => deck.size > smallest_deck
+    :bin => deck.size > 10
   }
 }
 
