@@ -65,6 +65,17 @@ spec fn App.move_for(self, key: Key) -> Move? {
   }
 }
 
+// The question or the rules that a key brings up. Any key puts away one that's already there.
+spec fn App.prompt_for(self, key: Key) -> Prompt? {
+  match (@prompt, @game.phase, key) {
+    (none, _, :char('?')) => :help
+    (none, :teaching(..) | :copying(_), :char('q')) => :confirm_quit
+    (none, :teaching(_, current), :char('n')) if not current.is_over() => :confirm_moving_on
+    (none, :copying(prep), :char('n')) if prep > 0 => :confirm_moving_on
+    else => none
+  }
+}
+
 pub fn App.new(seed: u64) -> App { App { game: Term.new(seed) } }
 
 // The cards that are on the desk.
@@ -81,8 +92,7 @@ pub fn App.press(edit self, key: Key) {
     (some(move), _, _, _) => identical(@game, after(old @game, move))
     (none, none, :copying(_), :char('u')) if (old @undo_history).last() is some(earlier) =>
       identical(@game, earlier.game) and identical(@undo_history + [earlier], old @undo_history)
-    (none, none, :over, :char('a')) =>
-      @game.seed == (old @game.seed) +% 1 and @game.weeks.is_empty()
+    (none, none, :over, :char('a')) => identical(@game, Term.new((old @game.seed) +% 1))
     else => identical(@game, old @game) and identical(@undo_history, old @undo_history)
   }
 
@@ -99,9 +109,15 @@ pub fn App.press(edit self, key: Key) {
     }
   }
 
-  // A term that's under way is only abandoned by a y.
-  claim if @has_quit and not old @has_quit {
-    old @game.phase is :over or (old @prompt is :confirm_quit and key is :char('y' | 'Y'))
+  // A y only ever answers the question that the key before it asked.
+  claim @prompt == (old self).prompt_for(key)
+
+  // q quits from the report card, and a term that's under way is only abandoned by a y.
+  claim if not old @has_quit {
+    @has_quit == match (old @prompt, old @game.phase, key) {
+      (none, :over, :char('q')) | (some(:confirm_quit), _, :char('y' | 'Y')) => true
+      else => false
+    }
   }
 
   @notice.clear()
