@@ -1,4 +1,6 @@
 // The state of the interface, and what each key does to it.
+must only panic explicitly
+
 import extra/tui { Key }
 import ./card { Card }
 import ./term { Job, Move, Term }
@@ -8,6 +10,9 @@ const crank_per_copy = 8
 
 // What takes the next key before the game does.
 pub type Prompt = help | confirm_quit | confirm_moving_on
+
+// Which way an arrow key moves the selection or the pen.
+type Direction = Int where it == -1 or it == 1
 
 // How things stood before a job. The copy room hides nothing, so taking a job back is fair.
 data Snapshot { game: Term, selected: Size, line: Size }
@@ -169,6 +174,8 @@ fn App.press_in_copy_room(edit self, key: Key, prep: Size) {
 }
 
 fn App.work(edit self, job: Job) {
+  proved require @game.phase is :copying(_)
+
   title = copy @cards()[@selected].title
   before = Snapshot { game: @game, selected: @selected, line: @line }
   if not @attempt(:work(job, @selected)) { return }
@@ -193,14 +200,14 @@ fn App.select(edit self, at: Size) {
   (@selected, @line) = (at, 0)
 }
 
-fn App.step_line(edit self, by: Int) {
+fn App.step_line(edit self, by: Direction) {
   proved require @game.phase is :copying(_)
 
   count = @cards()[@selected].lines.size
   if count > 0 { @line = (@line + by).floor_mod(count) }
 }
 
-fn App.step_card(edit self, by: Int) {
+fn App.step_card(edit self, by: Direction) {
   count = @cards().size
   if count > 0 { @select((@selected + by).floor_mod(count)) }
 }

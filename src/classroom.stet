@@ -1,4 +1,6 @@
 // The screen on which hands are played: the chalkboard, the hand, and what a card would do.
+must only panic explicitly
+
 import extra/tui { Frame, Style }
 import ./app { App }
 import ./board { Board, BySubject, Step }
@@ -14,6 +16,9 @@ const setback = Style { ..chalk, background: :numbered(124), bold: true }
 const forecast_row = 16
 
 pub fn draw(edit frame: Frame, state: App, day: Day, current: Lesson) {
+  proved require state.game.phase is :teaching(..)
+  proved require current.hand.is_empty() or state.selected < current.hand.size
+
   week = state.game.weeks.size + 1
   paint.header(edit frame, "Week {week} of {weeks_in_term} · {day.title} · ★ {state.game.stars()}")
   if current.is_over() {

@@ -1,4 +1,6 @@
 // The screen between weeks: the deck, the duplicator, and a preview of the selected card's copy.
+must only panic explicitly
+
 import extra/tui { Frame }
 import ./app { App }
 import ./card { Card }
@@ -31,6 +33,8 @@ const handle: [[Str; 3]; 4] = [
 ]
 
 pub fn draw(edit frame: Frame, state: App, prep: Size) {
+  proved require state.game.phase is :copying(_)
+
   game = state.game
   paint.header(edit frame, "After week {game.weeks.size} · The copy room · ★ {game.stars()}")
   noticeboard(edit frame, game, prep)
@@ -56,6 +60,8 @@ pub fn draw(edit frame: Frame, state: App, prep: Size) {
 }
 
 fn noticeboard(edit frame: Frame, game: Term, prep: Size) {
+  proved require game.phase is :copying(_)
+
   last = game.weeks.last() else panic("the copy room only opens after a week")
   frame.put(2, 2, "This week", paint.quiet)
   frame.put(2, 3, "Next week", paint.quiet)
@@ -84,6 +90,8 @@ fn machine(edit frame: Frame, crank: Size) {
 
 // Says what the copy would lose and why, and what the selected line means.
 fn notes(edit frame: Frame, parent: Card, selected_line: Size) {
+  proved require parent.lines.is_empty() or selected_line < parent.lines.size
+
   faintest = parent.faintest() else {
     frame.put(notes_column, bench_row + 1, "Every line has faded from this one.", paint.plain)
     return

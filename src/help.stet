@@ -1,4 +1,6 @@
 // The rules, which are shown at the start and whenever the player asks.
+must only panic explicitly
+
 import extra/tui { Frame }
 import ./card { Card, Line }
 import ./goals { weeks_in_term }
@@ -41,7 +43,7 @@ pub fn draw(edit frame: Frame) {
   paint.key_help(edit frame, [("Any key", "to the game")])
 }
 
-fn section(edit frame: Frame, row: Int, title: Str, lines: [Text]) {
+fn section(edit frame: Frame, row: paint.Row, title: Str, lines: [Text]) {
   frame.put(2, row, title, paint.accent)
   for down, line in lines { frame.put(2, row + 1 + down, line, paint.plain) }
 }

@@ -1,11 +1,16 @@
 // The colors, and the drawing that the screens share. Nothing is told by color alone, and the
 // colors are ones that stay readable when a terminal rounds them to its 16.
+must only panic explicitly
+
 import extra/tui { Color, Frame, Run, Style }
 import ./card { Card, Ink, Line }
 
 // Every screen is drawn on a page of this size.
 pub const page_columns = 80
 pub const page_rows = 24
+
+pub type Column = Int where 0 <= it < page_columns
+pub type Row = Int where 0 <= it < page_rows
 
 const card_columns = 16
 pub const lines_on_card = 5
@@ -37,7 +42,7 @@ data Border { corners: [Str; 4], across: Str, down: Str }
 const thin = Border { corners: ["┌", "┐", "└", "┘"], across: "─", down: "│" }
 const double = Border { corners: ["╔", "╗", "╚", "╝"], across: "═", down: "║" }
 
-pub fn fill(edit frame: Frame, column: Int, row: Int, columns: Size, rows: Size, style: Style) {
+pub fn fill(edit frame: Frame, column: Int, row: Size, columns: Size, rows: Size, style: Style) {
   for down in 0..rows { frame.put(column, row + down, " ".repeat(columns), style) }
 }
 
@@ -56,7 +61,7 @@ pub fn key_help(edit frame: Frame, keys: [(Str, Str)]) {
   frame.put_row(1, page_rows - 1, runs)
 }
 
-pub fn card(edit frame: Frame, column: Int, row: Int, sheet: Card, is_selected: Bool = false) {
+pub fn card(edit frame: Frame, column: Column, row: Row, sheet: Card, is_selected: Bool = false) {
   edge = if is_selected { double } else { thin }
   face = if is_selected { banner } else { paper }
   rule = edge.across.repeat(card_columns - 2)
@@ -75,7 +80,7 @@ pub fn card(edit frame: Frame, column: Int, row: Int, sheet: Card, is_selected: 
   for at, line in sheet.lines { card_line(edit frame, column + 1, row + 1 + at, line) }
 }
 
-fn card_line(edit frame: Frame, column: Int, row: Int, line: Line) {
+fn card_line(edit frame: Frame, column: Size, row: Int, line: Line) {
   ink = shade(line.ink)
   frame.put(column, row, "{line.ink}{ink.gauge} {line.effect.label()}", ink.style)
   if line.effect.is_drawback() { frame.put(column + card_columns - 3, row, "×", red_pen) }
@@ -83,7 +88,9 @@ fn card_line(edit frame: Frame, column: Int, row: Int, line: Line) {
 
 // Draws as many cards as fit, around the selected one, and says below them how many more there are.
 // The pen points at line `pen` of the selected card.
-pub fn card_row(edit frame: Frame, row: Int, cards: [Card], selected: Size, pen: Size? = none) {
+pub fn card_row(edit frame: Frame, row: Row, cards: [Card], selected: Size, pen: Size? = none) {
+  proved require pen is none or selected < cards.size
+
   first = max(min(selected - cards_in_view / 2, cards.size - cards_in_view), 0)
   end = min(first + cards_in_view, cards.size)
   for at in first..end {

@@ -1,4 +1,6 @@
 // The last screen.
+must only panic explicitly
+
 import extra/tui { Frame, Style }
 import ./effect { Subject }
 import ./goals { Week }

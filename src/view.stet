@@ -1,4 +1,6 @@
 // Passes keys to the app, and draws its screen in the middle of the terminal.
+must only panic explicitly
+
 import extra/term_ui as ui
 import extra/tui { Frame, Style }
 import ./app { App }
