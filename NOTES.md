@@ -7,6 +7,11 @@
   loses, and a copy's lines are as dark as its parent's.
 - **Can the teacher lose before the term ends?** Here a missed goal only costs its star, so every
   term reaches its report card.
+- **Should a term be saved?** Here it isn't, so Ctrl-C or a closed terminal loses it without a question.
+- **Is "Next twice" a drawback when it doubles one?** Here a line is good or bad by itself. So the
+  copy room warns "That's a good line!" even when losing it would improve the card.
+- **Should prep count in the last week?** Here it's still shown and forecast, though no copy room
+  follows, so Prep +1 and Prep -1 make no difference then.
 
 ## Rules that must always hold
 1. A copy has exactly its parent's lines, in order, minus the faintest. Of equally faint lines, the

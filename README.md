@@ -23,7 +23,7 @@ It needs a terminal of at least 80 by 24. The first screen gives the rules.
 | In class | ← → choose a card, Enter or Space plays it, n ends the lesson |
 | In the copy room | ← → choose a card, ↑ ↓ choose a line, r retraces, c copies, b bins, u undoes, n starts next week |
 | At the report card | a starts another term |
-| Anywhere | ? shows the rules, q quits |
+| In all three | ? shows the rules, q quits |
 
 ## What's proved
 - A copy has exactly its parent's lines, in order, minus the faintest, and a tie goes to the lowest
@@ -48,16 +48,17 @@ It needs a terminal of at least 80 by 24. The first screen gives the rules.
   those stars are enough for.
 - The keys that play, retrace, copy and bin act on the selected card and line, which always exist
   unless the hand is empty or the card is blank. Quitting mid-term by q, ending a lesson early and
-  leaving prep unspent each need a y.
+  leaving prep unspent each ask their own question, and happen just when the next key is y.
 - Undo puts the term back just as it was before the last job, and can't reach outside this visit to
   the copy room.
+- The code that takes keys and draws the screens never looks up a card or a line that isn't there.
 
-The proofs stop at the screen. They cover the rules and what a key does to them, and nothing that's
-drawn. They also cover only the calls that return, so it isn't proved that the game never crashes.
+The proofs start once a key has reached the game, and don't cover what the screen then shows. They
+cover only the calls that return, and it isn't proved that the terminal library never crashes.
 
 ## What's checked as it runs
-Any index, sum or precondition that the compiler can't prove safe is checked each time, and stops
-that key with a panic rather than giving a wrong answer.
+That no tally overflows, and that the copy room has a finished week to show. If either failed, it
+would stop that key with a panic rather than give a wrong answer.
 
 ## What's only tested
 - How much each effect other than Draw 1 does, against a plain model.
@@ -69,13 +70,16 @@ that key with a panic rather than giving a wrong answer.
   - The copy room's deck, preview and notes match a plain model after each key, and its noticeboard
     matches Friday's chalkboard and the next Monday's.
   - The report card has the right stars, grades, large letter and remark for every total of stars.
-- Where the arrow keys move the selection, which card is the best worksheet, the command line, and
-  that whole terms of random keys don't crash.
+  - The forecast says which lines are doubled or skipped, on every card that can be bred, and the
+    rules screen agrees with a term that's played.
+  - Each effect has its own explanation, and words stand out from their background in 256 colors.
+- Which keys reach the game: none while the window is too small, and none with Alt or Ctrl.
+- Where the selection goes after an arrow key or a move, which card is the best worksheet, the
+  command line, and that whole terms of random keys don't crash.
 - The balance. A simulated player who never copies, or copies blindly, usually gets a D, and one who
   breeds cards while looking a single copy ahead usually gets a B.
 
-Nothing checks the wording that explains each effect, or the colors, apart from the chalkboard's gains
-and losses.
+Nothing checks the colors on a 16-color terminal, where they depend on its theme.
 
 ## The code
 | In src/ | What it has |
