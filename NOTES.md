@@ -1,17 +1,11 @@
 # Notes
 
 ## Open questions about the spec
-- **Can a card leave the deck?** The spec only says how cards are gained. Without a way out, the
-  flawed originals would be dealt all term, so a card can be binned while ten others remain.
-- **Does ink change how strong an effect is?** Here it doesn't. It only decides which line a copy
-  loses, and a copy's lines are as dark as its parent's.
-- **Can the teacher lose before the term ends?** Here a missed goal only costs its star, so every
-  term reaches its report card.
-- **Should a term be saved?** Here it isn't, so Ctrl-C or a closed terminal loses it without a question.
-- **Is "Next twice" a drawback when it doubles one?** Here a line is good or bad by itself. So the
-  copy room warns "That's a good line!" even when losing it would improve the card.
-- **Should prep count in the last week?** Here it's still shown and forecast, though no copy room
-  follows, so Prep +1 and Prep -1 make no difference then.
+- **Must all eight notices turn up in one term, or only across terms?** Here every term offers all
+  eight, which meets both readings. Weeks 2 to 5 offer each of them once.
+- **Does noise eat into a notice's "2 more"?** Here it does: a line teaches its number, plus or minus
+  the notice's, less the noise, and never below 0. So in Book Week, Reading +1 teaches 1 at a noise
+  of 2, and nothing at 3.
 
 ## Rules that must always hold
 1. A copy has exactly its parent's lines, in order, minus the faintest. Of equally faint lines, the
@@ -22,10 +16,17 @@
 5. Retracing darkens the line that I chose, and changes no other.
 6. I never spend prep that I don't have, and a move that's refused costs me nothing.
 7. I can always get to the end of term, and the report card counts just the goals that I met.
+8. A week is played under just the notice that was shown as taken when I started it, and that
+   notice's rules end with the week.
+9. Under any notice, playing a card does what the forecast said.
+10. If I never take a notice, a numbered term has the same inks, goals, deals and results as it had
+    before there were notices.
 
 ## Other rules
+These are the rules of a week with no notice. README.md says what each notice changes.
 - The term has 8 weeks of 3 lessons. Each week has a goal in Reading, Sums and Science, and the goals
-  rise. Each one that's met on Friday earns a star, and a surplus counts for nothing.
+  rise. Each one that's met on Friday earns a star, and a surplus counts for nothing. A missed goal
+  only costs its star, so nobody loses early.
 - Each lesson shuffles the whole deck, deals 5 cards and has 3 periods. A card's period is spent
   before its first line, and no card is played twice in a lesson. A lesson may be ended early.
 - Each point of noise takes 1 off every teaching line. Noise drops by 1 between lessons, and each week
@@ -34,9 +35,12 @@
 - "Next twice" doubles the line just below it. "Stop here" skips every line below it, and "Quiet only"
   does so if there's any noise at that moment. Drawn cards arrive once the card has resolved.
 - The copy room opens after every week but the last, with 8 prep as changed by that week's cards.
-  Retracing costs 1, copying 2 and binning 1. Prep that isn't spent is lost.
+  Retracing costs 1, copying 2 and binning 1. Prep that isn't spent is lost. Week 8 still shows prep.
+- A card can be binned while ten others remain.
+- A line is good or bad by itself, so "Next twice" is a good line even when it doubles a drawback.
 - Ink runs from 1 to 5. Each term prints the originals' lines up to a step lighter or darker, and
-  never at 5, so any card can be bred down to just its good lines.
+  never at 5, so any card can be bred down to just its good lines. Ink doesn't affect a line's
+  strength, and a copy's lines are as dark as its parent's.
 - A card with one line makes a blank copy, which can be played or binned but not copied.
 - Jobs can be undone until the next week starts. Plays can't.
 - A+ needs all of the stars, A 85%, B 70%, C 55% and D 40%, for a subject and for the term alike.
@@ -44,3 +48,20 @@
 - A game key that's pressed with Alt or Ctrl does nothing, even where any key would do.
 - While the window is under 80 by 24 the game is hidden and takes no keys, though Ctrl-C still quits.
 - A term isn't saved. "Another term" is the one with the next number.
+
+## Notices
+- Each copy room offers two different notices for the coming week, and week 1 has none. The offers
+  depend only on the term's number and the week. No notice is offered two weeks running, and Student
+  Teacher and Inspection aren't offered for week 8.
+- Each visit starts with neither taken. 1 or 2 takes that notice in place of the other, and the same
+  key again drops it. That's free, even with no prep left. Starting the week fixes the choice.
+- Choosing isn't a job: u never changes the choice, and choosing never changes what u can undo.
+- "More" and "less" apply to teaching lines alone, each time that one happens, and not to losses.
+- In Mock Exams a doubled line still counts as one of the two, and "Next twice" does nothing if it's
+  the second.
+- On a School Trip, noise drops just 1 between Monday and Friday.
+- A notice's prep goes to the copy room after its week, and stars are judged against the goals as the
+  notice changed them. No notice changes what's printed on a card.
+- The copy room names both notices, ticks the one that's taken, and shows next week's goals as it
+  changes them. The chalkboard names the week's notice, and it and the forecast say where that
+  changes a result. i shows what each notice does, and the report card lists each week's.
