@@ -1,4 +1,6 @@
 // Plays whole terms with simple strategies, to check that the goals reward clever copying.
+import codec
+import sha256
 import ./board { Board, BySubject }
 import ./card { Card }
 import ./report
@@ -117,3 +119,31 @@ test "playing well without clever copying only scrapes through" {
 
 // This player looks just one copy ahead, so the top grades are left for one who plans.
 test "breeding away drawbacks earns a good report" { expect usual_grade(:breeds) == :b }
+
+// Everything that a term without notices depends on: its inks, goals, deals and results.
+fn diary(seed: u64) -> Text {
+  var game = Term.new(seed), text = ""
+  while game.phase is not :over {
+    text.add("{game.deck} {game.goal()}\n")
+    while game.phase is :teaching(_, current) {
+      now = current.board
+      text.add("{current.hand} {now.taught} {now.noise} {now.periods} {now.prep}\n")
+      game.make(:play(best_play(current.hand, now, game.goal()).1 else break))
+    }
+
+    use_copy_room(edit game, :breeds)
+    game.make(:next)
+  }
+
+  text + "{game.stars()} stars"
+}
+
+fn fingerprint(seed: u64) -> Text { codec.hex(sha256.sha256(diary(seed)))[..16] }
+
+// These were recorded before there were notices. Players pass term numbers on, so they must stay.
+test "a numbered term that takes no notice is the same as it always was" {
+  expect [0, 1, 7, 999_999, u64.max_value()].map(seed => fingerprint(seed)) == [
+    "8da36abe51104ac5", "6785b81f5c3bfe62", "4aedb746420f0d2c", "15ba6aef05f4ac1d",
+    "12ddaa38997c2b91",
+  ]
+}
