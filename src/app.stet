@@ -23,7 +23,7 @@ pub type App {
   pub prompt: Prompt? = none,
   pub readonly selected: Size = 0,  // a position in `cards()`
   pub readonly line: Size = 0,  // the line of that card that the pen is on
-  pub readonly notice: Text = "",  // the answer to the last key
+  pub readonly reply: Text = "",  // the answer to the last key
   undo_history: List<Snapshot> = [],  // for this visit to the copy room
   pub crank: Size = 0,  // the quarter turns that the duplicator has still to be shown making
   pub readonly has_quit: Bool = false,
@@ -125,7 +125,7 @@ pub fn App.press(edit self, key: Key) {
     }
   }
 
-  @notice.clear()
+  @reply.clear()
   if @prompt.take() is some(prompt) { return @answer(prompt, key) }
   match key {
     :left => @step_card(-1)
@@ -182,16 +182,16 @@ fn App.work(edit self, job: Job) {
   @undo_history.push(before)
   if job is :duplicate { @crank = crank_per_copy }
   match job {
-    :retrace(_) => @notice = "You go over the line again, pressing hard."
-    :duplicate => @notice = "Ka-chunk! A cool, damp copy of {title} lands beside its parent."
-    :bin => @notice = "{title} goes in the bin."
+    :retrace(_) => @reply = "You go over the line again, pressing hard."
+    :duplicate => @reply = "Ka-chunk! A cool, damp copy of {title} lands beside its parent."
+    :bin => @reply = "{title} goes in the bin."
   }
 }
 
 fn App.undo(edit self) {
-  before = @undo_history.pop() else return @notice.add("There's nothing to undo.")
+  before = @undo_history.pop() else return @reply.add("There's nothing to undo.")
   (@game, @selected, @line) = (before.game, before.selected, before.line)
-  @notice = "Undone. Nobody saw."
+  @reply = "Undone. Nobody saw."
 }
 
 fn App.select(edit self, at: Size) {
@@ -224,7 +224,7 @@ fn App.attempt(edit self, move: Move) -> Bool {
   proved require if move is :play(at) | :work(_, at) { at == @selected }
 
   @game.make(move) catch refusal {
-    @notice = refusal.message
+    @reply = refusal.message
     return false
   }
 

@@ -54,7 +54,7 @@ fn draw_game(edit page: Frame, state: App) {
     :over => report_card.draw(edit page, state.game)
   }
 
-  page.put(2, page_rows - 2, state.notice, paint.gold)
+  page.put(2, page_rows - 2, state.reply, paint.gold)
   if question(state) is some(text) {
     paint.fill(edit page, 0, page_rows - 2, page_columns, 2, paint.plain)
     page.put(1, page_rows - 2, " {text} ", Style { ..paint.gold, reverse: true })
