@@ -1,17 +1,20 @@
 // How the class is doing, and how a card's lines change that.
 import ./card { Line }
 import ./effect { Effect, Subject }
+import ./notice { Notice }
 
 // A number for each subject, in the order of `Subject.all`.
 pub type BySubject = [Size; 3]
 
-// `draws` counts the cards that are owed to the hand once a card has resolved.
+// `draws` counts the cards that are owed to the hand once a card has resolved. A board lasts
+// for one week, and `notice` is the one that the week is played under.
 pub data Board {
   taught: BySubject = [0; 3],
   noise: Size = 0,
   periods: Size = 0,
   prep: Size = 0,
   draws: Size = 0,
+  notice: Notice? = none,
 }
 
 // What becomes of a line when its turn comes.
@@ -20,7 +23,19 @@ pub type Reach = once | twice | skipped
 pub data Step { effect: Effect, reach: Reach, before: Board, after: Board }
 
 // The rules stop every number on the board at 0.
-fn reduced(value: Size, by: Size) -> Size { max(value - by, 0) }
+fn reduced(value: Int, by: Size) -> Size { max(value - by, 0) }
+
+pub table extra_teaching(notice: Notice?, subject: Subject) -> Int {
+  some(:school_trip) | :science => 2
+  some(:book_week)   | :reading => 2
+  some(:book_week)   | :sums    => -1
+  _                  | _        => 0
+}
+
+// Whether the notice skips the line at `at`, counting from 0 at the top of the card.
+pub fn Board.cuts_off(self, at: Size) -> Bool { @notice is some(:mock_exams) and at >= 2 }
+
+pub fn Board.ignores_noise_lines(self) -> Bool { @notice is some(:parents_evening) }
 
 pub spec fn is_no_worse(now: Board, was: Board) -> Bool {
   now.taught[0] >= was.taught[0]
@@ -35,13 +50,35 @@ pub spec fn is_no_worse(now: Board, was: Board) -> Bool {
 fn Board.after_effect(self, effect: Effect) -> Board {
   // The red marks are honest: only a drawback can hurt, and a drawback never helps.
   claim if effect.is_drawback() { is_no_worse(self, result) } else { is_no_worse(result, self) }
+  claim result.notice == @notice
+
+  // A notice changes how much a teaching line does, and not what a loss takes away.
+  claim if effect is :teach(subject, amount) {
+    more = match (@notice, subject) {
+      (some(:school_trip), :science) | (some(:book_week), :reading) => 2
+      (some(:book_week), :sums) => -1
+      else => 0
+    }
+
+    result.taught[Int(subject)] == @taught[Int(subject)] + max(amount + more - @noise, 0)
+  }
+
+  claim if effect is :muddle(subject, amount) {
+    result.taught[Int(subject)] == max(@taught[Int(subject)] - amount, 0)
+  }
+
+  claim if effect is :noise {
+    result
+      == if @notice is some(:parents_evening) { self } else { Board { ..self, noise: @noise + 1 } }
+  }
 
   var next = self
   match effect {
-    :teach(subject, amount) => next.taught[Int(subject)] += reduced(amount, @noise)
+    :teach(subject, amount) =>
+      next.taught[Int(subject)] += reduced(amount + extra_teaching(@notice, subject), @noise)
     :muddle(subject, amount) => next.taught[Int(subject)] = reduced(@taught[Int(subject)], amount)
     :hush(amount) => next.noise = reduced(@noise, amount)
-    :noise => next.noise += 1
+    :noise => if not @ignores_noise_lines() { next.noise += 1 }
     :extra_period => next.periods += 1
     :overrun => next.periods = reduced(@periods, 1)
     :extra_prep => next.prep += 1
@@ -70,8 +107,10 @@ table reach_below(reach: Reach, effect: Effect, is_noisy: Bool) -> Reach {
 }
 
 // `step` starts where `above` left off, and only that line decides whether it's doubled or skipped.
-pub spec fn follows(step: Step, above: Step) -> Bool {
+// In Mock Exams, though, it's also skipped if it isn't one of the top two.
+pub spec fn follows(step: Step, above: Step, at: Int) -> Bool {
   is_stopped = above.reach is :skipped
+    or (above.after.notice is some(:mock_exams) and at >= 2)
     or above.effect is :stop
     or (above.effect is :stop_if_noisy and above.after.noise > 0)
   step.before == above.after
@@ -89,7 +128,8 @@ pub fn resolve(lines: [Line], start: Board) -> List<Step> {
   }
 
   claim if result.size > 0 { result[0].before == start and result[0].reach is :once }
-  claim every at in 1..result.size { follows(result[at], result[at - 1]) }
+  claim every at in 1..result.size { follows(result[at], result[at - 1], at) }
+  claim every step in result { step.after.notice == start.notice }
 
   // A line that's skipped does nothing, and a card is owed for each time that a Draw 1 happens.
   claim every step in result {
@@ -104,15 +144,18 @@ pub fn resolve(lines: [Line], start: Board) -> List<Step> {
     }
   }
 
-  // Once its drawbacks have been bred away, a card can't set the class back.
+  // Once its drawbacks have been bred away, a card can't set the class back, and only Mock Exams
+  // skip any of its lines.
   claim if lines.all(line => not line.effect.is_drawback()) {
-    every step in result {
-      is_no_worse(step.after, start) and step.reach is not :skipped
+    every at, step in result {
+      is_no_worse(step.after, start)
+        and (step.reach is :skipped) == (start.notice is some(:mock_exams) and at >= 2)
     }
   }
 
   var steps = List<Step>(), board = start, reach = Reach.once
-  for line in lines {
+  for at, line in lines {
+    if start.cuts_off(at) { reach = :skipped }
     after = board.after_line(line.effect, reach)
     steps.push(Step { effect: line.effect, reach, before: board, after })
     board = after
@@ -125,6 +168,7 @@ pub fn resolve(lines: [Line], start: Board) -> List<Step> {
 // Returns the board that the lines leave behind.
 pub fn Board.after_card(self, lines: [Line]) -> Board {
   claim result == if lines.is_empty() { self } else { resolve(lines, self)[lines.size - 1].after }
+  claim result.notice == @notice
 
   resolve(lines, self).last()?.after else self
 }
