@@ -2,11 +2,16 @@
 import random { Rng }
 import ./board { BySubject }
 import ./effect { Subject }
+import ./notice { Notice }
 
 pub const weeks_in_term = 8
 
+// A week's goals with no notice. None is below 3, which is what Chickenpox takes off.
+pub type Usual = [Demand; 3]
+type Demand = Int where 3 <= it <= 18
+
 // Each week's three goals, before they're dealt out among the subjects.
-const demands: [BySubject; weeks_in_term] = [
+const demands: [Usual; weeks_in_term] = [
   [3, 5, 7],
   [5, 7, 9],
   [7, 9, 10],
@@ -17,14 +22,24 @@ const demands: [BySubject; weeks_in_term] = [
   [13, 15, 18],
 ]
 
-pub fn for_term(edit rng: Rng) -> [BySubject; weeks_in_term] {
+pub fn for_term(edit rng: Rng) -> [Usual; weeks_in_term] {
   var goals = demands
   for edit goal in goals { rng.shuffle(edit goal) }
   goals
 }
 
-// A week's goals, and what was taught towards them.
-pub data Week { goal: BySubject, taught: BySubject }
+pub fn under(notice: Notice?, usual: Usual) -> BySubject {
+  change = match notice {
+    some(:chickenpox) => -3
+    some(:inspection) => 2
+    else => 0
+  }
+
+  [usual[0] + change, usual[1] + change, usual[2] + change]
+}
+
+// A week's goals as its notice changed them, and what was taught towards them.
+pub data Week { goal: BySubject, taught: BySubject, notice: Notice? = none }
 
 pub fn Week.has_star(self, subject: Subject) -> Bool {
   @taught[Int(subject)] >= @goal[Int(subject)]

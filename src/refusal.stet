@@ -9,4 +9,5 @@ pub table Refusal | message: Str {
   blank_card      | "A blank sheet has no line to lose, so it can't be copied."
   deck_too_small  | "You need ten cards for the week. Run off a copy before you bin one."
   not_enough_prep | "You haven't enough prep left for that."
+  not_on_offer    | "That notice isn't on offer this week."
 }

@@ -2,8 +2,10 @@
 import random { Rng }
 import ./board { Board, BySubject }
 import ./card { Card, is_retraced }
-import ./goals { Week, weeks_in_term }
+import ./goals { Usual, Week, weeks_in_term }
 import ./lesson { Lesson }
+import ./notice { Notice }
+import ./offers { Offer }
 import ./refusal { Refusal }
 import ./worksheets
 
@@ -18,8 +20,9 @@ pub table Day | title: Str {
 
 pub type Phase = teaching(Day, Lesson) | copying(prep: Size) | over
 
-// `next` ends a lesson or a visit to the copy room.
-pub type Move = play(in_hand: Size) | work(Job, in_deck: Size) | next
+// `choose` takes a notice for the coming week, or neither. `next` ends a lesson or a visit to the
+// copy room.
+pub type Move = play(in_hand: Size) | work(Job, in_deck: Size) | choose(Notice?) | next
 
 // What can be done to a card in the copy room.
 pub type Job = retrace(line: Size) | duplicate | bin
@@ -30,17 +33,25 @@ pub table cost(job: Job) -> Size {
   :bin        => 1
 }
 
-// `weeks` has the weeks whose lessons are over.
+// `weeks` has the weeks whose lessons are over. `notice` is for the week that's being taught, or
+// prepared for.
 pub type Term {
   pub readonly seed: u64,
   pub readonly deck: List<Card>,
   pub readonly weeks: List<Week>,
   pub readonly phase: Phase,
-  goals: [BySubject; weeks_in_term],
+  pub readonly notice: Notice?,
+  goals: [Usual; weeks_in_term],
   rng: Rng,
 }
   claim @weeks.size <= weeks_in_term and (@phase is :over) == (@weeks.size == weeks_in_term)
+  claim if @phase is :copying(_) { @weeks.size > 0 }
   claim @deck.size >= 10
+  // A week only has a notice that was offered for it, and its cards are played under just that one.
+  claim if @notice is some(taken) {
+    0 < @weeks.size < weeks_in_term and offers.for_week(@seed, @weeks.size + 1).has(taken)
+  }
+  claim if @phase is :teaching(_, current) { current.board.notice == @notice }
   // Every card that's dealt or drawn is one of the deck's, and none is there twice.
   claim if @phase is :teaching(_, current) { current.is_dealt_from(@deck) }
   // Whatever is added later, the goals are fixed, the record only grows, and the deck only changes
@@ -55,29 +66,56 @@ pub type Term {
 
 pub fn Term.new(seed: u64) -> Term {
   claim result.seed == seed and result.deck.size == 10 and result.weeks.is_empty()
-  claim is_fresh_monday(result.phase, result.deck)
+  claim result.notice is none and is_fresh_monday(result.phase, result.deck, none)
 
   var rng = random.new(seed)
   deck = worksheets.print(edit rng)
   term_goals = goals.for_term(edit rng)
-  phase = monday(deck, edit rng)
-  Term { seed, deck, weeks: [], phase, goals: term_goals, rng }
+  phase = monday(deck, none, edit rng)
+  Term { seed, deck, weeks: [], phase, notice: none, goals: term_goals, rng }
 }
 
-fn monday(deck: [Card], edit rng: Rng) -> Phase {
-  :teaching(:monday, Lesson.new(deck, Board { prep: weekly_prep }, edit rng))
+table starting_prep(notice: Notice?) -> Size {
+  some(:student_teacher) => 6
+  some(:inspection)      => 12
+  _                      => weekly_prep
+}
+
+fn monday(deck: [Card], notice: Notice?, edit rng: Rng) -> Phase {
+  :teaching(:monday, Lesson.new(deck, Board { prep: starting_prep(notice), notice }, edit rng))
 }
 
 // Nothing has been taught, the class is quiet, and the whole deck has just been dealt.
-pub spec fn is_fresh_monday(phase: Phase, deck: [Card]) -> Bool {
-  phase is :teaching(:monday, first) and first.starts(deck, Board { prep: 8 })
+pub spec fn is_fresh_monday(phase: Phase, deck: [Card], notice: Notice?) -> Bool {
+  prep = match notice {
+    some(:student_teacher) => 6
+    some(:inspection) => 12
+    else => 8
+  }
+
+  phase is :teaching(:monday, first) and first.starts(deck, Board { prep, notice })
 }
 
 // The goals of the week that's being taught, or prepared for.
 pub fn Term.goal(self) -> BySubject {
   require @phase is not :over
+  claim every at in 0..3 {
+    result[at] - @goals[@weeks.size][at] == match @notice {
+      some(:chickenpox) => -3
+      some(:inspection) => 2
+      else => 0
+    }
+  }
 
-  @goals[@weeks.size]
+  goals.under(@notice, @goals[@weeks.size])
+}
+
+// The two notices that the copy room offers for the coming week.
+pub fn Term.offer(self) -> Offer {
+  require @phase is :copying(_)
+  claim result == offers.for_week(@seed, @weeks.size + 1)
+
+  offers.for_week(@seed, @weeks.size + 1)
 }
 
 pub fn Term.stars(self) -> Int {
@@ -162,6 +200,22 @@ pub fn Term.make(edit self, move: Move) {
     old @phase is :copying(had) and @phase is :copying(left) and left == had - cost(job)
   }
 
+  // In the copy room, either notice or neither can always be chosen, and nothing else changes.
+  claim if move is :choose(wanted) {
+    succeeds
+      == (old @phase is :copying(_)
+        and (wanted is none or (wanted is some(taken) and (old self).offer().has(taken))))
+  }
+
+  claim if succeeds and move is :choose(wanted) {
+    identical(self, Term { ..old self, notice: wanted })
+  }
+
+  // Otherwise the notice stays until its week ends, and the next visit starts with neither.
+  claim if move is not :choose(_) {
+    @notice == if @weeks.size == old @weeks.size { old @notice } else { none }
+  }
+
   // A week's work carries over to its next lesson, less a point of noise. Its prep goes on to the
   // copy room, and nothing goes on to the next week.
   claim if move is :next and old @phase is :teaching(:monday | :wednesday, ended) {
@@ -173,14 +227,21 @@ pub fn Term.make(edit self, move: Move) {
     @phase is :over or (@phase is :copying(given) and given == last.board.prep)
   }
 
-  claim if move is :next and old @phase is :copying(_) { is_fresh_monday(@phase, @deck) }
+  claim if move is :next and old @phase is :copying(_) {
+    is_fresh_monday(@phase, @deck, old @notice)
+  }
 
-  // The goal that's given in the copy room is the one that Friday uses.
-  claim if @weeks.size == old @weeks.size and @phase is not :over { @goal() == (old self).goal() }
+  // The goal that's given in the copy room is the one that Friday uses, and only choosing changes
+  // it.
+  claim if move is not :choose(_) and @weeks.size == old @weeks.size and @phase is not :over {
+    @goal() == (old self).goal()
+  }
 
   // Friday's board goes on the record as it stood, and nothing else ever changes the record.
   claim if move is :next and old @phase is :teaching(:friday, last) {
-    @weeks == old @weeks + [Week { goal: (old self).goal(), taught: last.board.taught }]
+    @weeks
+      == old @weeks
+        + [Week { goal: (old self).goal(), taught: last.board.taught, notice: old @notice }]
   } else {
     @weeks == old @weeks
   }
@@ -188,6 +249,7 @@ pub fn Term.make(edit self, move: Move) {
   match move {
     :play(at) => @play(at)
     :work(job, at) => @work(job, at)
+    :choose(wanted) => @choose(wanted)
     :next => @move_on()
   }
 }
@@ -211,12 +273,18 @@ fn Term.work(edit self, job: Job, at: Size) {
   @phase = :copying(left)
 }
 
+fn Term.choose(edit self, wanted: Notice?) {
+  if @phase is not :copying(_) { fail Refusal.wrong_time }
+  if wanted is some(taken) and not @offer().has(taken) { fail Refusal.not_on_offer }
+  @notice = wanted
+}
+
 fn Term.move_on(edit self) {
   match @phase {
     :teaching(:monday, ended) => @start_lesson(:wednesday, ended.board)
     :teaching(:wednesday, ended) => @start_lesson(:friday, ended.board)
     :teaching(:friday, ended) => @end_week(ended.board)
-    :copying(_) => @phase = monday(@deck, edit @rng)
+    :copying(_) => @phase = monday(@deck, @notice, edit @rng)
     :over => fail Refusal.wrong_time
   }
 }
@@ -233,6 +301,7 @@ fn Term.start_lesson(edit self, day: Day, left: Board) {
 fn Term.end_week(edit self, left: Board) {
   require @phase is not :over
 
-  @weeks.push(Week { goal: @goal(), taught: left.taught })
+  @weeks.push(Week { goal: @goal(), taught: left.taught, notice: @notice })
+  @notice = none
   @phase = if @weeks.size == weeks_in_term { :over } else { :copying(left.prep) }
 }

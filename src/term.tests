@@ -1,3 +1,5 @@
+import ./effect { Effect }
+
 fn Term.lesson(self) -> Lesson {
   :teaching(_, current) = @phase else panic("there's no lesson")
   current
@@ -132,4 +134,111 @@ test "each lesson is shuffled afresh" {
   }
 
   expect hands.size == 24
+}
+
+fn Term.skip_to_copy_room(edit self) {
+  while @phase is :teaching(..) { @make(:next) }
+}
+
+// The copy room after week 1, in the first term that offers the notice there, and goals of 5, 7, 9.
+pub fn offering(wanted: Notice) -> Term {
+  var seed: u64 = 0
+  loop {
+    var game = Term.new(seed)
+    game.skip_to_copy_room()
+    if game.offer().has(wanted) and game.goal() == [5, 7, 9] { return game }
+    seed += 1
+  }
+}
+
+fn monday_under(wanted: Notice) -> Term {
+  var game = offering(wanted)
+  game.make(:choose(wanted))
+  game.make(:next)
+  game
+}
+
+// Plays one made-up card, and leaves the deck as it was.
+fn Term.play_lines(edit self, effects: [Effect]) {
+  :teaching(day, current) = copy @phase else panic("there's no lesson")
+  sheet = Card { title: "Test", lines: effects.map(effect => card.Line { effect, ink: 3 }) }
+  @phase = :teaching(day, Lesson.new([sheet], current.board, edit @rng))
+  @make(:play(0))
+}
+
+test "only a notice that's on offer can be taken, and only in the copy room" {
+  var game = offering(:inspection)
+  for wanted in Notice.all.filter(it => not game.offer().has(it)) {
+    expect game.make(:choose(wanted)) fails :not_on_offer
+  }
+
+  game.make(:choose(:inspection))
+  game.make(:next)
+  expect game.make(:choose(none)) fails :wrong_time
+  expect game.notice == :inspection
+}
+
+test "Inspection raises the goals that the stars are judged by, and its prep comes after its week" {
+  var game = offering(:inspection)
+  game.make(:choose(:inspection))
+  expect game.goal() == [7, 9, 11] and game.phase is :copying(8)
+  game.make(:choose(none))
+  expect game.goal() == [5, 7, 9]
+
+  game.make(:choose(:inspection))
+  game.make(:next)
+  game.play_lines([:teach(:reading, 7), :teach(:sums, 8), :teach(:science, 9), :teach(:science, 2)])
+  game.skip_to_copy_room()
+  expect game.weeks[1] == Week { goal: [7, 9, 11], taught: [7, 8, 11], notice: :inspection }
+  expect game.stars() == 2 and game.phase is :copying(12) and game.notice is none
+
+  game.make(:next)
+  expect game.lesson().board == Board { periods: 3, prep: 8 }
+}
+
+test "each notice has its own goals and prep, and leaves the cards alone" {
+  wanted = each(Notice.all)
+  game = monday_under(wanted)
+  expect game.deck == offering(wanted).deck
+  expect (game.goal(), game.lesson().board.prep) == match wanted {
+    :chickenpox => ([2, 4, 6], 8)
+    :inspection => ([7, 9, 11], 12)
+    :student_teacher => ([5, 7, 9], 6)
+    else => ([5, 7, 9], 8)
+  }
+}
+
+// Returns a term's offers. A keen player plays cards, makes copies and takes notices.
+fn offers_seen(seed: u64, is_keen: Bool) -> List<Offer> {
+  var game = Term.new(seed), seen = List<Offer>()
+  while game.phase is not :over {
+    if game.phase is :copying(_) {
+      if is_keen {
+        game.make(:work(:duplicate, 0)) catch :not_enough_prep {}
+        game.make(:choose(game.offer()[seen.size % 2]))
+      }
+
+      seen.push(game.offer())
+    } else if is_keen {
+      game.play_out_lesson()
+    }
+
+    game.make(:next)
+  }
+
+  seen
+}
+
+test "the offers don't depend on how the term is played" {
+  seed = u64(each(0..10))
+  expect offers_seen(seed, true) == offers_seen(seed, false) and offers_seen(seed, true).size == 7
+}
+
+test "term 7 starts as it always did" {
+  var game = Term.new(7)
+  expect game.goal() == [7, 3, 5]
+  expect game.lesson().hand.map(sheet => sheet.title)
+    == ["Volcano Model", "Class Play", "Word Search", "Pond Life", "Times Tables"]
+  game.skip_to_copy_room()
+  expect game.goal() == [5, 7, 9]
 }
