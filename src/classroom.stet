@@ -6,9 +6,9 @@ import ./app { App }
 import ./board { Board, BySubject, Step }
 import ./effect { Subject }
 import ./goals { Week, weeks_in_term }
-import ./lesson { Lesson }
+import ./lesson { Day, Lesson }
+import ./notice { Notice }
 import ./paint
-import ./term { Day }
 
 const chalk = Style { color: :numbered(255), background: :numbered(22) }
 const yellow_chalk = Style { ..chalk, color: :numbered(227), bold: true }
@@ -26,7 +26,8 @@ pub fn draw(edit frame: Frame, state: App, day: Day, current: Lesson) {
     paint.card_row(edit frame, 8, current.hand, state.selected)
     reason = if current.board.periods == 0 { "The bell rings!" } else { "Your hand is empty." }
     frame.put(2, forecast_row + 1, reason, paint.accent)
-    paint.key_help(edit frame, [("Enter", next_stage(day, week)), ("?", "help"), ("q", "quit")])
+    onward = next_stage(day, week, current.board.notice)
+    paint.key_help(edit frame, [("Enter", onward), ("?", "help"), ("q", "quit")])
     return
   }
 
@@ -44,9 +45,9 @@ pub fn draw(edit frame: Frame, state: App, day: Day, current: Lesson) {
   ])
 }
 
-fn next_stage(day: Day, week: Int) -> Str {
+fn next_stage(day: Day, week: Int, notice: Notice?) -> Text {
   match day {
-    :monday => "on to Wednesday"
+    :monday => "on to {lesson.day_after_monday(notice).title}"
     :wednesday => "on to Friday"
     :friday => if week == weeks_in_term { "open your report card" } else { "to the copy room" }
   }

@@ -203,11 +203,15 @@ test "the classroom shows the week's goals, the board and the hand that the rule
 test "a lesson that's over says why, and where Enter leads" {
   sheet = card.Card { title: "Test", lines: [Line { effect: :extra_period, ink: 3 }] }
   var rng = random.new(1), frame = Frame.new((80, 24))
-  var emptied = Lesson.new([sheet], Board {}, edit rng)
+  var emptied = Lesson.new([sheet], Board {}, :monday, edit rng)
   emptied.play(0)
   draw(edit frame, App.new(1), :monday, emptied)
   expect frame.text().contains("Your hand is empty.")
     and frame.text().contains("Enter on to Wednesday")
-  expect [next_stage(:wednesday, 8), next_stage(:friday, 7), next_stage(:friday, 8)]
-    == ["on to Friday", "to the copy room", "open your report card"]
+  expect [
+    next_stage(:wednesday, 8, none),
+    next_stage(:friday, 7, none),
+    next_stage(:friday, 8, none),
+  ] == ["on to Friday", "to the copy room", "open your report card"]
+  expect next_stage(:monday, 2, :school_trip) == "on to Friday"
 }

@@ -5,7 +5,7 @@ import ./worksheets
 fn lesson_with(copies: Size, effects: [Effect]) -> Lesson {
   sheet = Card { title: "Test", lines: effects.map(effect => Line { effect, ink: 3 }) }
   var rng = random.new(1)
-  Lesson.new(List.filled(copies, sheet), Board {}, edit rng)
+  Lesson.new(List.filled(copies, sheet), Board {}, :monday, edit rng)
 }
 
 fn plays_until_over(take lesson: Lesson) -> Int {
@@ -20,7 +20,7 @@ fn plays_until_over(take lesson: Lesson) -> Int {
 
 test "a hand is five different cards from the deck" (seed: u64) {
   var rng = random.new(seed)
-  lesson = Lesson.new(worksheets.originals, Board {}, edit rng)
+  lesson = Lesson.new(worksheets.originals, Board {}, :monday, edit rng)
   expect Set.of(lesson.hand.map(sheet => sheet.title)).size == 5
 }
 
@@ -45,7 +45,12 @@ test "cards that pay for themselves are still played only once each" {
 fn numbered_lesson(seed: u64, cards: Size, effects: [Effect]) -> Lesson {
   lines = effects.map(effect => Line { effect, ink: 3 })
   var rng = random.new(seed)
-  Lesson.new(List.filled_by(cards, at => Card { title: "{at}", lines }), Board {}, edit rng)
+  Lesson.new(
+    List.filled_by(cards, at => Card { title: "{at}", lines }),
+    Board {},
+    :monday,
+    edit rng,
+  )
 }
 
 fn hand_after_a_play(cards: Size, effects: [Effect]) -> Size {

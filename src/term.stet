@@ -3,7 +3,7 @@ import random { Rng }
 import ./board { Board, BySubject }
 import ./card { Card, is_retraced }
 import ./goals { Usual, Week, weeks_in_term }
-import ./lesson { Lesson }
+import ./lesson { Day, Lesson }
 import ./notice { Notice }
 import ./offers { Offer }
 import ./refusal { Refusal }
@@ -11,12 +11,6 @@ import ./worksheets
 
 pub const weekly_prep = 8
 pub const smallest_deck = 10
-
-pub table Day | title: Str {
-  monday      | "Monday"
-  wednesday   | "Wednesday"
-  friday      | "Friday"
-}
 
 pub type Phase = teaching(Day, Lesson) | copying(prep: Size) | over
 
@@ -82,10 +76,11 @@ table starting_prep(notice: Notice?) -> Size {
 }
 
 fn monday(deck: [Card], notice: Notice?, edit rng: Rng) -> Phase {
-  :teaching(:monday, Lesson.new(deck, Board { prep: starting_prep(notice), notice }, edit rng))
+  start = Board { prep: starting_prep(notice), notice }
+  :teaching(:monday, Lesson.new(deck, start, :monday, edit rng))
 }
 
-// Nothing has been taught, the class is quiet, and the whole deck has just been dealt.
+// Nothing has been taught, no noise is left over, and the whole deck has just been dealt.
 pub spec fn is_fresh_monday(phase: Phase, deck: [Card], notice: Notice?) -> Bool {
   prep = match notice {
     some(:student_teacher) => 6
@@ -93,7 +88,7 @@ pub spec fn is_fresh_monday(phase: Phase, deck: [Card], notice: Notice?) -> Bool
     else => 8
   }
 
-  phase is :teaching(:monday, first) and first.starts(deck, Board { prep, notice })
+  phase is :teaching(:monday, first) and first.starts(deck, Board { prep, notice }, :monday)
 }
 
 // The goals of the week that's being taught, or prepared for.
@@ -132,6 +127,7 @@ pub fn Term.preview(self, at: Size) -> Card? {
 }
 
 // How many lessons and visits to the copy room are still to end, counting the one that's under way.
+// It counts every Wednesday, so a School Trip passes two stages at once.
 pub spec fn Term.stages_left(self) -> Int {
   stages_to_end_of_term = 4 * (weeks_in_term - @weeks.size)
   match @phase {
@@ -156,7 +152,8 @@ pub fn Term.make(edit self, move: Move) {
   // Moving on is always allowed, and is the only thing that brings the report card nearer.
   claim (@stages_left() == 0) == (@phase is :over)
   claim if move is :next and old @phase is not :over {
-    succeeds and @stages_left() == (old self).stages_left() - 1
+    skips_wednesday = old @notice is some(:school_trip) and old @phase is :teaching(:monday, _)
+    succeeds and @stages_left() == (old self).stages_left() - if skips_wednesday { 2 } else { 1 }
   } else {
     @stages_left() == (old self).stages_left()
   }
@@ -219,8 +216,8 @@ pub fn Term.make(edit self, move: Move) {
   // A week's work carries over to its next lesson, less a point of noise. Its prep goes on to the
   // copy room, and nothing goes on to the next week.
   claim if move is :next and old @phase is :teaching(:monday | :wednesday, ended) {
-    @phase is :teaching(_, begun)
-      and begun.starts(@deck, Board { ..ended.board, noise: max(ended.board.noise - 1, 0) })
+    @phase is :teaching(day, begun)
+      and begun.starts(@deck, Board { ..ended.board, noise: max(ended.board.noise - 1, 0) }, day)
   }
 
   claim if move is :next and old @phase is :teaching(:friday, last) {
@@ -281,7 +278,7 @@ fn Term.choose(edit self, wanted: Notice?) {
 
 fn Term.move_on(edit self) {
   match @phase {
-    :teaching(:monday, ended) => @start_lesson(:wednesday, ended.board)
+    :teaching(:monday, ended) => @start_lesson(lesson.day_after_monday(@notice), ended.board)
     :teaching(:wednesday, ended) => @start_lesson(:friday, ended.board)
     :teaching(:friday, ended) => @end_week(ended.board)
     :copying(_) => @phase = monday(@deck, @notice, edit @rng)
@@ -292,10 +289,10 @@ fn Term.move_on(edit self) {
 // The class settles a little between lessons.
 fn Term.start_lesson(edit self, day: Day, left: Board) {
   require @phase is not :over
-  proved require left.draws == 0
+  proved require left.draws == 0 and left.notice == @notice
 
   settled = Board { ..left, noise: max(left.noise - 1, 0) }
-  @phase = :teaching(day, Lesson.new(@deck, settled, edit @rng))
+  @phase = :teaching(day, Lesson.new(@deck, settled, day, edit @rng))
 }
 
 fn Term.end_week(edit self, left: Board) {

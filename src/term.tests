@@ -158,11 +158,12 @@ fn monday_under(wanted: Notice) -> Term {
   game
 }
 
-// Plays one made-up card, and leaves the deck as it was.
+// Starts the lesson again, with one made-up card, and plays that. The deck stays as it was.
 fn Term.play_lines(edit self, effects: [Effect]) {
   :teaching(day, current) = copy @phase else panic("there's no lesson")
   sheet = Card { title: "Test", lines: effects.map(effect => card.Line { effect, ink: 3 }) }
-  @phase = :teaching(day, Lesson.new([sheet], current.board, edit @rng))
+  quiet = Board { ..current.board, noise: 0 }
+  @phase = :teaching(day, Lesson.new([sheet], quiet, day, edit @rng))
   @make(:play(0))
 }
 
@@ -206,6 +207,59 @@ test "each notice has its own goals and prep, and leaves the cards alone" {
     :student_teacher => ([5, 7, 9], 6)
     else => ([5, 7, 9], 8)
   }
+}
+
+// Each lesson of the week, as its day, cards, periods and noise.
+fn timetable(edit game: Term) -> Text {
+  var lessons = List<Text>()
+  while game.phase is :teaching(day, it) {
+    lessons.push("{day.title[..3]} {it.hand.size} {it.board.periods} {it.board.noise}")
+    game.make(:next)
+  }
+
+  lessons.join(", ")
+}
+
+test "each notice has its own timetable, and the week after is as usual" {
+  wanted = each(Notice.all)
+  var game = monday_under(wanted)
+  usual = "Mon 5 3 0, Wed 5 3 0, Fri 5 3 0"
+  expect timetable(edit game) == match wanted {
+    :school_trip => "Mon 5 5 0, Fri 5 5 0"
+    :wet_play => "Mon 5 5 1, Wed 5 5 1, Fri 5 5 1"
+    :parents_evening => "Mon 5 3 0, Wed 5 3 0, Fri 5 2 0"
+    :chickenpox => "Mon 3 3 0, Wed 3 3 0, Fri 3 3 0"
+    :student_teacher => "Mon 7 3 0, Wed 7 3 0, Fri 7 3 0"
+    :book_week | :mock_exams | :inspection => usual
+  }
+
+  expect game.phase is :copying(_) and game.weeks.map(week => week.notice) == [none, wanted]
+  game.make(:next)
+  expect game.lesson().board == Board { periods: 3, prep: 8 } and game.goal().sorted() == [7, 9, 10]
+  expect timetable(edit game) == usual
+}
+
+test "in Wet Play each lesson adds a point of noise, after the usual drop" {
+  var game = monday_under(:wet_play)
+  long_division = worksheets.originals[6]
+  expect game.lesson().opening_board().after_card(long_division.lines).taught == [0, 0, 0]
+
+  (line, ends_at, starts_at) = each((Effect.noise, 3, 3), (Effect.hush(1), 0, 1))
+  game.play_lines([line, line])
+  expect game.lesson().board.noise == ends_at
+  game.make(:next)
+  expect game.phase is :teaching(:wednesday, begun) and begun.board.noise == starts_at
+}
+
+test "on a School Trip, Friday follows Monday, and the noise drops just 1" {
+  var game = monday_under(:school_trip)
+  game.play_lines([:teach(:reading, 5), :noise, :noise])
+  game.make(:next)
+  expect game.phase is :teaching(:friday, _)
+  expect game.lesson().board
+    == Board { taught: [5, 0, 0], noise: 1, periods: 5, prep: 8, notice: :school_trip }
+  game.make(:next)
+  expect game.phase is :copying(8)
 }
 
 // Returns a term's offers. A keen player plays cards, makes copies and takes notices.
