@@ -4,6 +4,7 @@ must only panic explicitly
 import extra/tui { Frame, Style }
 import ./app { App }
 import ./board { Board, BySubject, Step }
+import ./card { Card }
 import ./effect { Subject }
 import ./goals { Week, weeks_in_term }
 import ./lesson { Day, Lesson }
@@ -23,6 +24,7 @@ pub fn draw(edit frame: Frame, state: App, day: Day, current: Lesson) {
   paint.header(edit frame, "Week {week} of {weeks_in_term} · {day.title} · ★ {state.game.stars()}")
   if current.is_over() {
     chalkboard(edit frame, state.game.goal(), current.board, current.board)
+    chalk_notice(edit frame, current.board.notice, changes_card: false)
     paint.card_row(edit frame, 8, current.hand, state.selected)
     reason = if current.board.periods == 0 { "The bell rings!" } else { "Your hand is empty." }
     frame.put(2, forecast_row + 1, reason, paint.accent)
@@ -34,6 +36,7 @@ pub fn draw(edit frame: Frame, state: App, day: Day, current: Lesson) {
   chosen = current.hand[state.selected]
   opening = current.opening_board()
   chalkboard(edit frame, state.game.goal(), current.board, opening.after_card(chosen.lines))
+  chalk_notice(edit frame, opening.notice, is_changed_by_notice(chosen, opening))
   paint.card_row(edit frame, 8, current.hand, state.selected)
   forecast(edit frame, chosen.title, board.resolve(chosen.lines, opening))
   paint.key_help(edit frame, [
@@ -76,6 +79,17 @@ fn chalkboard(edit frame: Frame, goal: BySubject, now: Board, then: Board) {
   frame.put(0, 6, "▄".repeat(paint.page_columns), Style { ..chalk, color: :numbered(137) })
 }
 
+fn chalk_notice(edit frame: Frame, notice: Notice?, changes_card: Bool) {
+  taken = notice else return
+  frame.put(28, 2, "Notice: {taken.title}", Style { ..chalk, bold: true })
+  if changes_card { frame.append(", which changes this card", chalk) }
+}
+
+fn is_changed_by_notice(sheet: Card, opening: Board) -> Bool {
+  usual = Board { ..opening, notice: none }.after_card(sheet.lines)
+  Board { ..opening.after_card(sheet.lines), notice: none } != usual
+}
+
 // A bar has a cell for each point of its goal. What the card would add or wipe out is shaded.
 fn bar(edit frame: Frame, row: Int, goal: Size, now: Size, then: Size) {
   for point in 0..goal {
@@ -93,7 +107,11 @@ fn bar(edit frame: Frame, row: Int, goal: Size, now: Size, then: Size) {
 fn change(edit frame: Frame, column: Int, row: Int, by: Int, is_more_better: Bool) {
   if by == 0 { return }
   style = if (by > 0) == is_more_better { yellow_chalk } else { setback }
-  frame.put(column, row, if by > 0 { "+{by}" } else { "{by}" }, style)
+  frame.put(column, row, signed(by), style)
+}
+
+fn signed(by: Int) -> Text {
+  if by > 0 { "+{by}" } else { "{by}" }
 }
 
 fn forecast(edit frame: Frame, title: Str, steps: [Step]) {
@@ -116,28 +134,40 @@ fn forecast(edit frame: Frame, title: Str, steps: [Step]) {
     frame.put(
       4,
       forecast_row + 1 + at,
-      "{step.effect.label().pad_end(13)}{times}{outcome(step, is_last)}",
+      "{step.effect.label().pad_end(13)}{times}{outcome(step, at, is_last)}",
       style,
     )
   }
 }
 
-fn outcome(step: Step, is_last: Bool) -> Text {
-  if step.reach is :skipped { return "never reached" }
+// What makes a teaching line teach more or less than it says.
+fn influences(was: Board, subject: Subject) -> Text {
+  var text = ""
+  extra = board.extra_teaching(was.notice, subject)
+  if extra != 0 and was.notice is some(taken) { text.add(", {taken.title} {signed(extra)}") }
+  if was.noise > 0 { text.add(", over a noise of {was.noise}") }
+  text
+}
+
+// `at` is the line's position on the card.
+fn outcome(step: Step, at: Size, is_last: Bool) -> Text {
   was = step.before
   now = step.after
+  if was.cuts_off(at) { return "never reached, as Mock Exams allow just two lines" }
+  if step.reach is :skipped { return "never reached" }
   match step.effect {
     :teach(subject, _) | :muddle(subject, _) => {
-      is_drowned = step.effect is :teach(..) and was.noise > 0
-      reason = if is_drowned { ", over a noise of {was.noise}" } else { "" }
+      reason = if step.effect is :teach(..) { influences(was, subject) } else { "" }
       "{subject.title} {was.taught[Int(subject)]} → {now.taught[Int(subject)]}{reason}"
     }
     :hush(_) => "noise {was.noise} → {now.noise}"
+    :noise if was.ignores_noise_lines() => "does nothing, thanks to Parents' Evening"
     :noise => "noise {was.noise} → {now.noise}, which weakens all later teaching"
     :extra_period | :overrun => "periods left {was.periods} → {now.periods}"
     :extra_prep | :marking => "prep for the copy room {was.prep} → {now.prep}"
     :draw => "draw a card, if the pile has any left"
     :next_twice if is_last => "there's no line below it, so nothing happens"
+    :next_twice if was.cuts_off(at + 1) => "Mock Exams skip the next line, so nothing happens"
     :next_twice => "the next line happens twice"
     :stop => "the card stops here"
     :stop_if_noisy => if was.noise > 0 {

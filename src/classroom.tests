@@ -69,9 +69,66 @@ test "Next twice promises nothing once the lines below it have faded" {
     == "Next twice   there's no line below it, so nothing happens"
 }
 
+test "the forecast says which teaching lines a notice changes" {
+  effects: List<Effect> = [
+    :next_twice,
+    :teach(:reading, 4),
+    :teach(:sums, 3),
+    :teach(:science, 3),
+    :muddle(:reading, 1),
+  ]
+  expect forecast_of(effects, Board { noise: 1, notice: :book_week })[2..] == [
+    "Reading +4   twice: Reading 0 → 10, Book Week +2, over a noise of 1",
+    "Sums +3      Sums 0 → 1, Book Week -1, over a noise of 1",
+    "Science +3   Science 0 → 2, over a noise of 1",
+    "Reading -1   Reading 10 → 9",
+  ]
+  expect forecast_of(effects, Board { notice: :school_trip })[3..5]
+    == ["Sums +3      Sums 0 → 3", "Science +3   Science 0 → 5, School Trip +2"]
+}
+
+test "the longest line of a forecast fits on the page" {
+  start = Board { taught: [0, 0, 100], noise: 10, notice: :school_trip }
+  expect forecast_of([:next_twice, :teach(:science, 9)], start)[2]
+    == "Science +9   twice: Science 100 → 102, School Trip +2, over a noise of 10"
+}
+
+test "in Mock Exams, the forecast for Times Tables doesn't promise that anything happens twice" {
+  times_tables = worksheets.originals[1].lines.map(line => line.effect)
+  expect forecast_of(times_tables, Board { notice: :mock_exams })[1..] == [
+    "Sums +2      Sums 0 → 2",
+    "Next twice   Mock Exams skip the next line, so nothing happens",
+    "Noise +1     never reached, as Mock Exams allow just two lines",
+    "Sums +2      never reached, as Mock Exams allow just two lines",
+    "Reading -1   never reached, as Mock Exams allow just two lines",
+  ]
+}
+
+test "the forecast says that Parents' Evening stops the noise" {
+  expect forecast_of([:noise, :teach(:reading, 2)], Board { notice: :parents_evening })[1..]
+    == ["Noise +1     does nothing, thanks to Parents' Evening", "Reading +2   Reading 0 → 2"]
+}
+
+// The top row of the chalkboard, with one card in the hand.
+fn chalked_for(sheet: Card, notice: Notice?) -> Text {
+  var rng = random.new(1), frame = Frame.new((80, 24))
+  draw(edit frame, App.new(1), :monday, Lesson.new([sheet], Board { notice }, :monday, edit rng))
+  text_at(frame.text(), 20, 2, 60)
+}
+
+test "the chalkboard names the notice, and says if it changes the selected card" {
+  (spelling_bee, long_division) = (worksheets.originals[0], worksheets.originals[6])
+  expect chalked_for(spelling_bee, none) == ""
+  expect chalked_for(spelling_bee, :parents_evening)
+    == "Notice: Parents' Evening, which changes this card"
+  expect chalked_for(long_division, :parents_evening) == "Notice: Parents' Evening"
+  expect chalked_for(long_division, :book_week) == "Notice: Book Week, which changes this card"
+}
+
 // Any of the lines can fade, so this takes every choice of them from each original.
 test "what the forecast says about the lines below is what becomes of them" {
   original = worksheets.originals[each(0..10)]
+  notice = Notice.all.get(each(0..=8))  // The last choice is no notice.
   for survivors in 1..1 << original.lines.size {
     var effects = List<Effect>()
     for at, line in original.lines {
@@ -79,13 +136,15 @@ test "what the forecast says about the lines below is what becomes of them" {
     }
 
     for noise in 0..=1 {
-      rows = forecast_of(effects, Board { noise })[1..]
+      rows = forecast_of(effects, Board { noise, notice })[1..]
       for at, row in rows {
         below = rows.get(at + 1)
         expect row.contains("happens twice") == (below is some(next) and next.contains("twice: "))
         if below is some(next) {
           is_stopped = row.contains("stops here") or row.contains("never reached")
-          expect next.contains("never reached") == is_stopped
+          is_cut_off = notice is some(:mock_exams) and at >= 1
+          expect next.contains("never reached") == (is_stopped or is_cut_off)
+          expect next.contains("just two lines") == is_cut_off
         }
       }
     }
