@@ -3,6 +3,7 @@ must only panic explicitly
 
 import extra/tui { Key }
 import ./card { Card }
+import ./notice { Notice }
 import ./term { Job, Move, Term }
 
 // Two turns of the handle, in quarter turns.
@@ -65,9 +66,15 @@ spec fn App.move_for(self, key: Key) -> Move? {
     (none, :copying(_), :char('r')) => :work(:retrace(@line), @selected)
     (none, :copying(_), :char('c')) => :work(:duplicate, @selected)
     (none, :copying(_), :char('b')) => :work(:bin, @selected)
+    (none, :copying(_), :char('1')) => :choose(toggled(@game.notice, @game.offer()[0]))
+    (none, :copying(_), :char('2')) => :choose(toggled(@game.notice, @game.offer()[1]))
     (none, :copying(0), :char('n')) => :next
     else => none
   }
+}
+
+spec fn toggled(taken: Notice?, pressed: Notice) -> Notice? {
+  if taken == pressed { none } else { pressed }
 }
 
 // The question or the rules that a key brings up. Any key puts away one that's already there.
@@ -96,7 +103,8 @@ pub fn App.press(edit self, key: Key) {
   claim match ((old self).move_for(key), old @prompt, old @game.phase, key) {
     (some(move), _, _, _) => identical(@game, after(old @game, move))
     (none, none, :copying(_), :char('u')) if (old @undo_history).last() is some(earlier) =>
-      identical(@game, earlier.game) and identical(@undo_history + [earlier], old @undo_history)
+      identical(@game, after(earlier.game, :choose(old @game.notice)))
+        and identical(@undo_history + [earlier], old @undo_history)
     (none, none, :over, :char('a')) => identical(@game, Term.new((old @game.seed) +% 1))
     else => identical(@game, old @game) and identical(@undo_history, old @undo_history)
   }
@@ -113,6 +121,13 @@ pub fn App.press(edit self, key: Key) {
       )
     }
   }
+
+  // Choosing a notice isn't a job. It leaves undo alone, and undo leaves it alone.
+  claim if (old self).move_for(key) is some(:choose(_)) {
+    identical(@undo_history, old @undo_history)
+  }
+
+  claim if key is :char('u') { @game.notice == old @game.notice }
 
   // A y only ever answers the question that the key before it asked.
   claim @prompt == (old self).prompt_for(key)
@@ -168,6 +183,8 @@ fn App.press_in_copy_room(edit self, key: Key, prep: Size) {
     :char('c') => @work(:duplicate)
     :char('b') => @work(:bin)
     :char('u') => @undo()
+    :char('1') => @toggle(@game.offer()[0])
+    :char('2') => @toggle(@game.offer()[1])
     :char('n') => if prep == 0 { @move_on() } else { @prompt = :confirm_moving_on }
     else => {}
   }
@@ -188,9 +205,22 @@ fn App.work(edit self, job: Job) {
   }
 }
 
+fn App.toggle(edit self, offered: Notice) {
+  is_taken = @game.notice == offered
+  if not @attempt(:choose(if is_taken { none } else { offered })) { return }
+  @reply = if is_taken {
+    "You take down {offered.title}."
+  } else {
+    "You pin up {offered.title} for next week."
+  }
+}
+
+// A snapshot has the notice that was taken at the time, so the present choice is made again.
 fn App.undo(edit self) {
   before = @undo_history.pop() else return @reply.add("There's nothing to undo.")
+  taken = @game.notice
   (@game, @selected, @line) = (before.game, before.selected, before.line)
+  @game.make(:choose(taken)) catch _ { panic("the offers changed during a visit") }
   @reply = "Undone. Nobody saw."
 }
 

@@ -1,7 +1,11 @@
 import random
 import ./card { Line }
 import ./effect { Effect }
-import ./player { number, pick_card, read_desk, take_turn, text_at, type_keys, words_at }
+import ./player {
+  number, pick_card, read_chalked_notice, read_desk, take_turn, text_at, to_copy_room, type_keys,
+  words_at,
+}
+import ./term
 import ./worksheets
 
 fn forecast_of(effects: [Effect], start: Board) -> List<Text> {
@@ -201,12 +205,13 @@ fn promised_draws(screen: Str) -> Int {
   screen.count("draw a card") + screen.count("twice: draw a card")
 }
 
-test "Enter does just what the chalkboard and the forecast promised for the selected card" {
-  var rng = random.new(each(0..8)), state = App.new(rng.next()), pile = 5
-  while state.game.phase is not :over {
+// Plays at random until `weeks` are over, and checks each play against the screen before it.
+fn expect_promises_kept(edit state: App, edit rng: random.Rng, weeks: Size) {
+  var pile = state.game.deck.size - state.cards().size
+  while state.game.weeks.size < weeks {
     if state.game.phase is not :teaching(_, current) or current.is_over() {
       take_turn(edit state, edit rng)
-      pile = state.game.deck.size - 5
+      pile = state.game.deck.size - state.cards().size
       continue
     }
 
@@ -231,6 +236,20 @@ test "Enter does just what the chalkboard and the forecast promised for the sele
   }
 }
 
+test "Enter does just what the chalkboard and the forecast promised for the selected card" {
+  var rng = random.new(each(0..8)), state = App.new(rng.next())
+  expect_promises_kept(edit state, edit rng, weeks: 8)
+}
+
+test "those promises are kept under every notice" {
+  wanted = each(Notice.all)
+  var rng = random.new(each(0..3)), state = App.new(term.offering(wanted).seed)
+  _ = type_keys(edit state, to_copy_room)
+  _ = type_keys(edit state, if state.game.offer()[0] == wanted { "1ny" } else { "2ny" })
+  expect state.game.notice == wanted
+  expect_promises_kept(edit state, edit rng, weeks: 2)
+}
+
 test "the classroom shows the week's goals, the board and the hand that the rules hold" {
   var rng = random.new(each(0..4)), state = App.new(rng.next())
   while state.game.phase is not :over {
@@ -243,6 +262,7 @@ test "the classroom shows the week's goals, the board and the hand that the rule
         == "Week {game.weeks.size + 1} of 8 · {weekday} · ★ {game.stars()}"
       expect read_numbers(screen)[3..] == [now.periods, now.noise, now.prep]
       expect read_desk(screen, 8).shows(current.hand, state.selected)
+      expect read_chalked_notice(screen) == game.notice
       for at, goal in game.goal() {
         star = if now.taught[at] >= goal { " ★" } else { "" }
         expect text_at(screen, 0, 3 + at, 10) == tallies[at]

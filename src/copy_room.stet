@@ -72,6 +72,14 @@ fn noticeboard(edit frame: Frame, game: Term, prep: Size) {
     frame.put(column, 3, "{subject.title} {game.goal()[at]}", paint.plain)
   }
 
+  frame.put(2, 4, "Notices", paint.quiet)
+  for at, offered in game.offer() {
+    is_taken = game.notice == offered
+    frame.put(13 + 23 * at, 4, "{at + 1} ", paint.gold)
+    frame.append(if is_taken { "[✓] " } else { "[ ] " }, paint.plain)
+    frame.append(offered.title, if is_taken { paint.accent } else { paint.plain })
+  }
+
   frame.put(60, 2, "Prep left {prep}", paint.gold)
   frame.put(60, 3, "{game.deck.size} cards", paint.plain)
 }

@@ -1,7 +1,8 @@
 import random
+import ./term
 import ./player {
-  down, left, read_card, read_desk, right, take_turn, text_at, to_copy_room, type_keys, up,
-  words_at,
+  down, left, read_card, read_chalked_notice, read_choice, read_desk, right, take_turn, text_at,
+  to_copy_room, type_keys, up, words_at,
 }
 
 const subjects: [Str; 3] = ["Reading", "Sums", "Science"]
@@ -11,7 +12,7 @@ fn noticeboard_row(screen: Str, row: Size) -> Text { words_at(screen, 0, row, 60
 // A subject's score on the chalkboard, such as "4/7".
 fn score(classroom: Str, subject: Size) -> Text { text_at(classroom, 35, 3 + subject, 7) }
 
-test "the noticeboard has Friday's chalkboard, and the goals that Monday's will have" {
+test "the noticeboard has Friday's chalkboard, and the goals and notice that Monday's will have" {
   var rng = random.new(each(0..4)), state = App.new(rng.next())
   for week in 1..=7 {
     var friday = ""
@@ -27,19 +28,76 @@ test "the noticeboard has Friday's chalkboard, and the goals that Monday's will 
       [0, 1, 2].map(at => "{subjects[at]} {score(friday, at)}{text_at(friday, 42, 3 + at, 1)}")
     expect noticeboard_row(room, 2) == "This week {results.join(" ")}"
 
-    while state.game.phase is :copying(_) { take_turn(edit state, edit rng) }
+    expect read_choice(room).taken is none
+
+    var leaving = ""
+    while state.game.phase is :copying(_) {
+      leaving = type_keys(edit state, "")
+      take_turn(edit state, edit rng)
+    }
+
     monday = type_keys(edit state, "")
     goals = [0, 1, 2].map(at => "{subjects[at]} {score(monday, at).trim_prefix("0/")}")
-    expect noticeboard_row(room, 3) == "Next week {goals.join(" ")}"
+    expect noticeboard_row(leaving, 3) == "Next week {goals.join(" ")}"
+    expect read_chalked_notice(monday) == read_choice(leaving).taken
+    if read_choice(leaving).taken is none {
+      expect noticeboard_row(room, 3) == noticeboard_row(leaving, 3)
+    }
   }
 }
 
+test "next week's goals follow the choice at once" {
+  var state = App.new(term.offering(:inspection).seed)
+  offer = read_choice(type_keys(edit state, to_copy_room)).offer
+  key = if offer[0] is :inspection { "1" } else { "2" }
+  expect noticeboard_row(type_keys(edit state, key), 3) == "Next week Reading 7 Sums 9 Science 11"
+  expect noticeboard_row(type_keys(edit state, key), 3) == "Next week Reading 5 Sums 7 Science 9"
+}
+
+test "undo leaves the choice alone, and choosing leaves undo alone" {
+  var state = App.new(1)
+  start = type_keys(edit state, to_copy_room)
+  second = read_choice(start).offer[1]
+  expect read_card(type_keys(edit state, "1r"), 0, 5) != read_card(start, 0, 5)
+  for keys in ["2u", "u"] {
+    screen = type_keys(edit state, keys)
+    expect read_card(screen, 0, 5) == read_card(start, 0, 5) and screen.contains("Prep left 8")
+    expect read_choice(screen).taken == second
+  }
+
+  expect read_choice(type_keys(edit state, "2")).taken is none
+}
+
+test "a notice is free with no prep left, and is fixed once the week starts" {
+  var state = App.new(1)
+  choice = read_choice(type_keys(edit state, "{to_copy_room}cccc1"))
+  expect choice.taken == choice.offer[0]
+  expect read_chalked_notice(type_keys(edit state, "n{each("1", "2", "u")}")) == choice.taken
+}
+
+test "1 only says no to a question, and takes no notice" {
+  var state = App.new(1)
+  expect read_choice(type_keys(edit state, "{to_copy_room}{each("n", "q", "?")}1")).taken is none
+}
+
 // A plain reading of the copy room's rules and keys, which shares no code with the game.
-data Model { deck: List<Card>, prep: Int, selected: Int = 0, pen: Int = 0 }
+data Model { deck: List<Card>, prep: Int, selected: Int = 0, pen: Int = 0, taken: Size? = none }
 
-type Press = previous_card | next_card | line_up | line_down | retrace | duplicate | bin | undo
+type Press =
+  | previous_card
+  | next_card
+  | line_up
+  | line_down
+  | retrace
+  | duplicate
+  | bin
+  | undo
+  | first_notice
+  | second_notice
 
-fn keys_for(press: Press) -> Str { [left, right, up, down, "r", "c", "b", "u"][Int(press)] }
+fn keys_for(press: Press) -> Str {
+  [left, right, up, down, "r", "c", "b", "u", "1", "2"][Int(press)]
+}
 
 fn line_to_lose(sheet: Card) -> Size? {
   faintest = try sheet.lines.map(line => line.ink).min()
@@ -78,7 +136,9 @@ fn Model.press(edit self, press: Press, edit history: List<Model>) {
       @deck.remove(@selected)
       (@prep, @selected, @pen) = (@prep - 1, min(@selected, @deck.size - 1), 0)
     }
-    :undo if history.pop() is some(earlier) => self = earlier
+    :undo if history.pop() is some(earlier) => self = Model { ..earlier, taken: @taken }
+    :first_notice => @taken = if @taken == 0 { none } else { 0 }
+    :second_notice => @taken = if @taken == 1 { none } else { 1 }
     else => {}
   }
 }
@@ -91,6 +151,8 @@ fn expect_shown(screen: Str, model: Model) {
   expect text_at(screen, 60, 2, 20) == "Prep left {model.prep}"
   expect text_at(screen, 60, 3, 20) == "{model.deck.size} cards"
   expect read_card(screen, 24, 14) == plain_copy(sheet)
+  choice = read_choice(screen)
+  expect choice.taken == model.taken.map(at => choice.offer[at])
 
   lost = sheet.lines[line_to_lose(sheet) else return]
   is_tied = sheet.lines.count(line => line.ink == lost.ink) > 1
@@ -119,9 +181,9 @@ fn expect_agreement(seed: u64, presses: [Press]) {
   }
 }
 
-test "after each key, the deck, the preview and the notes are as a plain model says" {
+test "after each key, the deck, the preview, the notes and the choice are as a plain model says" {
   var rng = random.new(each(0..20))
-  expect_agreement(rng.next(), List.filled_by(60, _ => Press.all[rng.below(Press.all.size)]))
+  expect_agreement(rng.next(), List.filled_by(75, _ => Press.all[rng.below(Press.all.size)]))
 }
 
 // Random keys seldom get as far as these.

@@ -5,6 +5,7 @@ import extra/term_ui as ui
 import ./app { App }
 import ./card { Card, Ink, Line }
 import ./effect { Amount, Effect, Subject }
+import ./notice { Notice }
 import ./view
 
 pub const up = "\x1b[A"
@@ -25,13 +26,15 @@ pub fn pick_card(edit state: App, edit rng: Rng) -> Text {
   type_keys(edit state, right.repeat(rng.between(0, state.cards().size)))
 }
 
-// Plays a card or does a job at random, or moves on if there's no time left for one.
+// Plays a card or does a job at random, or moves on if there's no time left for one. In the copy
+// room it may first take or drop a notice.
 pub fn take_turn(edit state: App, edit rng: Rng) {
   _ = pick_card(edit state, edit rng)
   job = ["r", "c", "c", "b"][rng.below(4)]
+  choice = ["", "1", "2"][rng.below(3)]
   keys = match state.game.phase {
     :copying(0) => "n"
-    :copying(_) => "{down.repeat(rng.below(5))}{job}"
+    :copying(_) => "{choice}{down.repeat(rng.below(5))}{job}"
     else => "\r"
   }
 
@@ -150,4 +153,32 @@ pub fn Desk.shows(self, cards: [Card], selected: Size) -> Bool {
     and @more_before + @cards.size + @more_after == cards.size
     and @cards == cards[@more_before..@more_before + @cards.size]
     and @selected == if cards.is_empty() { none } else { selected }
+}
+
+// The two notices that the copy room names, and the one that's ticked.
+pub data Choice { offer: List<Notice>, taken: Notice? }
+
+pub fn read_notice(title: Str) -> Notice {
+  Notice.all.first_where(it => it.title == title) else panic("{title} isn't a notice")
+}
+
+pub fn read_choice(screen: Str) -> Choice {
+  var choice = Choice { offer: [], taken: none }
+  for place, key in ["1", "2"] {
+    column = 13 + 23 * place
+    named = read_notice(text_at(screen, column + 6, 4, 17))
+    choice.offer.push(named)
+    mark = text_at(screen, column, 4, 6)
+    if mark == "{key} [ ]" { continue }
+    if mark != "{key} [✓]" or choice.taken is not none { panic("{mark} makes no sense") }
+    choice.taken = named
+  }
+
+  choice
+}
+
+// The notice that's named on the chalkboard.
+pub fn read_chalked_notice(screen: Str) -> Notice? {
+  text = text_at(screen, 20, 2, 60)
+  if text.is_empty() { none } else { read_notice(text.trim_prefix("Notice: ").cut(',').0) }
 }

@@ -215,7 +215,26 @@ test "a key acts just when its screen can be seen, however the window is resized
   seed = u64(each(0..12))
   var rng = random.new(seed), state = App.new(seed), seen = App.new(seed)
   var session = ui.Session.new((80, 24))
-  keys = [left, right, down, up, "\r", " ", "r", "c", "b", "u", "?", "q", "n", "y", "ny", "a"]
+  keys = [
+    left,
+    right,
+    down,
+    up,
+    "\r",
+    " ",
+    "r",
+    "c",
+    "b",
+    "u",
+    "?",
+    "q",
+    "n",
+    "y",
+    "ny",
+    "a",
+    "1",
+    "2",
+  ]
   for _ in 0..150 {
     session.resize([(80, 24), (81, 25), (79, 24), (80, 23), (200, 5), (0, 0)][rng.below(6)])
     frame = session.render((edit provider) => with ui.View = edit provider { show(edit state) })
@@ -240,9 +259,23 @@ test "a larger window has the same page in its middle" {
 // Each seed leans on different keys, so some terms end with a big deck, and some with blank cards.
 test "a whole term of random keys can be drawn, and reaches the report card" {
   var rng = random.new(each(0..12)), state = App.new(rng.next())
-  var keys = [left, right, down, up, "\r", "r", "c", "c{right}", "b", "u", "?", "q", "ny"].map(
-    key => "{key}"
-  )
+  var keys = [
+    left,
+    right,
+    down,
+    up,
+    "\r",
+    "r",
+    "c",
+    "c{right}",
+    "b",
+    "u",
+    "?",
+    "q",
+    "ny",
+    "1",
+    "2",
+  ].map(key => "{key}")
   keys.extend(List.filled(12, rng.choice(keys[..10]) else panic("there are no keys")))
   while state.game.phase is not :over {
     screen = type_keys(edit state, rng.choice(keys) else panic("there are no keys"))
