@@ -10,7 +10,7 @@ import ./term { Job, Move, Term }
 const crank_per_copy = 8
 
 // What takes the next key before the game does.
-pub type Prompt = help | confirm_quit | confirm_moving_on
+pub type Prompt = help | notices | confirm_quit | confirm_moving_on
 
 // Which way an arrow key moves the selection or the pen.
 type Direction = Int where it == -1 or it == 1
@@ -77,10 +77,11 @@ spec fn toggled(taken: Notice?, pressed: Notice) -> Notice? {
   if taken == pressed { none } else { pressed }
 }
 
-// The question or the rules that a key brings up. Any key puts away one that's already there.
+// The question or the page that a key brings up. Any key puts away one that's already there.
 spec fn App.prompt_for(self, key: Key) -> Prompt? {
   match (@prompt, @game.phase, key) {
     (none, _, :char('?')) => :help
+    (none, _, :char('i')) => :notices
     (none, :teaching(..) | :copying(_), :char('q')) => :confirm_quit
     (none, :teaching(_, current), :char('n')) if not current.is_over() => :confirm_moving_on
     (none, :copying(prep), :char('n')) if prep > 0 => :confirm_moving_on
@@ -146,6 +147,7 @@ pub fn App.press(edit self, key: Key) {
     :left => @step_card(-1)
     :right => @step_card(1)
     :char('?') => @prompt = :help
+    :char('i') => @prompt = :notices
     :char('q') => if @game.phase is :over { @has_quit = true } else { @prompt = :confirm_quit }
     else => match @game.phase {
       :teaching(_, current) => @press_in_class(key, current.is_over())
@@ -159,7 +161,7 @@ pub fn App.press(edit self, key: Key) {
 fn App.answer(edit self, prompt: Prompt, key: Key) {
   if key is not :char('y' | 'Y') { return }
   match prompt {
-    :help => {}
+    :help | :notices => {}
     :confirm_quit => @has_quit = true
     :confirm_moving_on => @move_on()
   }

@@ -29,7 +29,7 @@ pub fn draw(edit frame: Frame, state: App, day: Day, current: Lesson) {
     reason = if current.board.periods == 0 { "The bell rings!" } else { "Your hand is empty." }
     frame.put(2, forecast_row + 1, reason, paint.accent)
     onward = next_stage(day, week, current.board.notice)
-    paint.key_help(edit frame, [("Enter", onward), ("?", "help"), ("q", "quit")])
+    paint.key_help(edit frame, [("Enter", onward), ("i", "notices"), ("?", "help"), ("q", "quit")])
     return
   }
 
@@ -43,6 +43,7 @@ pub fn draw(edit frame: Frame, state: App, day: Day, current: Lesson) {
     ("←→", "card"),
     ("Enter", "play"),
     ("n", "end lesson"),
+    ("i", "notices"),
     ("?", "help"),
     ("q", "quit"),
   ])

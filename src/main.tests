@@ -90,7 +90,7 @@ test "Alt-Enter on the rules screen plays no card" {
 test "a key that's pressed with Alt or Ctrl does nothing, on any screen" {
   run_as_written()
   to_screen = each("", " ", " n", " q", " {to_copy_room}c", " {"ny".repeat(31)}")
-  with_alt = "\r ?12abcnqruy".char_list().map(key => "\x1b{key}")
+  with_alt = "\r ?12abcinqruy".char_list().map(key => "\x1b{key}")
   with_ctrl = "abnqruy".bytes.map(letter => "{Char(letter & 0x1f)}")
   arrows: List<Text> = ["\x1b[1;3B", "\x1b[1;3C", "\x1b[1;5B", "\x1b[1;5C"]
   before = screen_after([to_screen])

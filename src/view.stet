@@ -9,6 +9,7 @@ import ./copy_room
 import ./help
 import ./paint { page_columns, page_rows }
 import ./report_card
+import ./staffroom
 
 const quarter_turn = 80ms
 
@@ -43,7 +44,12 @@ fn draw(edit frame: Frame, state: App) {
 
   var page = Frame.new((page_columns, page_rows))
   paint.fill(edit page, 0, 0, page_columns, page_rows, paint.plain)
-  if state.prompt is :help { help.draw(edit page) } else { draw_game(edit page, state) }
+  match state.prompt {
+    some(:help) => help.draw(edit page)
+    some(:notices) => staffroom.draw(edit page, state.game)
+    else => draw_game(edit page, state)
+  }
+
   frame.put_frame((frame.columns - page_columns) / 2, (frame.rows - page_rows) / 2, page)
 }
 
@@ -64,7 +70,7 @@ fn draw_game(edit page: Frame, state: App) {
 
 fn question(state: App) -> Text? {
   match (try state.prompt, state.game.phase) {
-    (:help, _) => none
+    (:help | :notices, _) => none
     (:confirm_quit, _) => "Walk out? The term isn't saved."
     (:confirm_moving_on, :copying(prep)) => "Start next week, and lose the {prep} prep that's left?"
     (:confirm_moving_on, _) => "End the lesson early?"

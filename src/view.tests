@@ -329,7 +329,7 @@ fn expect_readable(state: App) {
 
 test "every word and number stands out from its background, over a whole term" {
   var rng = random.new(each(0..2)), state = App.new(rng.next())
-  for keys in ["?", "x", "q", "x"] {
+  for keys in ["?", "x", "i", "x", "q", "x"] {
     _ = type_keys(edit state, keys)
     expect_readable(state)
   }
