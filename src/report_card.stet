@@ -53,6 +53,7 @@ pub fn draw(edit frame: Frame, game: Term) {
     paint.card(edit frame, 62, 4, best)
   }
 
+  notices(edit frame, game.weeks)
   paint.key_help(edit frame, [("a", "another term"), ("q", "quit")])
 }
 
@@ -68,6 +69,14 @@ fn star_chart(edit frame: Frame, weeks: [Week]) {
     }
 
     frame.put(margin + 42, row, report.subject_grade(weeks, subject).letter, red_pen)
+  }
+}
+
+fn notices(edit frame: Frame, weeks: [Week]) {
+  frame.put(62, 12, "Notices by week", paint.accent)
+  for at, week in weeks {
+    frame.put(62, 13 + at, "{at + 1} ", paint.quiet)
+    frame.append(week.notice?.title else "none", paint.plain)
   }
 }
 

@@ -1,5 +1,6 @@
+import ./app { App }
 import ./balance { Strategy }
-import ./player { read_card, text_at, type_keys, words_at }
+import ./player { read_card, read_choice, text_at, type_keys, words_at }
 
 // Each grade's letter, with the fewest stars that earn it out of 24 and out of 8, and its picture.
 table Mark | letter: Str | of_24: Int | of_8: Int | remark_starts: Str | picture: Str {
@@ -59,4 +60,18 @@ test "the report card is that of the term that was played" {
     "Drawbacks {drawbacks}, from 20 at the start",
   ]
   expect read_card(screen, 62, 4) == report.best_worksheet(game.deck)
+}
+
+test "the report card lists the notice that was ticked as each week began" {
+  var state = App.new(u64(each(0..6))), expected: List<Text> = ["1 none"]
+  for at, keys in ["1", "2", "", "12", "11", "21", "2"] {
+    while state.game.phase is :teaching(..) { _ = type_keys(edit state, "ny") }
+    taken = read_choice(type_keys(edit state, keys)).taken
+    expected.push("{at + 2} {taken?.title else "none"}")
+    _ = type_keys(edit state, "ny")
+  }
+
+  screen = type_keys(edit state, "nynyny")
+  expect List.filled_by(8, at => text_at(screen, 60, 13 + at, 20)) == expected
+  expect expected.count(row => row.ends_with("none")) == 3
 }

@@ -92,7 +92,8 @@ test "the report card shows the goals that were met, and their grades" {
     if state.game.phase is :copying(_) { _ = type_keys(edit state, "ny") }
   }
 
-  rows = type_keys(edit state, "").lines().map(line => line.words().list().join(" "))
+  screen = type_keys(edit state, "")
+  rows = List.filled_by(24, row => player.words_at(screen, 0, row, 60))
   for at, title in ["Reading", "Sums", "Science"] {
     marks = state.game.weeks.map(week => if week.taught[at] >= week.goal[at] { "★" } else { "·" })
     expect rows[7 + at].starts_with("{title} {marks.join(" ")} ")
