@@ -31,15 +31,17 @@ pub fn draw(edit frame: Frame) {
     "Retrace ({cost(:retrace(0))}) darkens a line. The number on its left is its ink.",
     "Copy ({cost(:duplicate)}) adds a card without its faintest line. In a tie, the lowest goes.",
     "Bin ({cost(:bin)}) throws a card away, as long as {smallest_deck} are left.",
+    "Staffroom notices change the rules for next week alone. 1 or 2 takes or drops",
+    "one of the two on offer, for free. In the game, i shows what each one does.",
   ])
 
-  paint.card(edit frame, 2, 15, example)
-  frame.put(19, 18, "═══▷", paint.accent)
-  paint.card(edit frame, 24, 15, example.duplicate() else panic("the example is blank"))
-  frame.put(43, 16, "Retrace the good lines until a", paint.plain)
-  frame.put(43, 17, "drawback is the faintest, and copy.", paint.plain)
-  frame.put(43, 19, "Then copy the copy, until only the", paint.plain)
-  frame.put(43, 20, "good lines are left.", paint.plain)
+  paint.card(edit frame, 2, 16, example)
+  frame.put(19, 19, "═══▷", paint.accent)
+  paint.card(edit frame, 24, 16, example.duplicate() else panic("the example is blank"))
+  frame.put(43, 17, "Retrace the good lines until a", paint.plain)
+  frame.put(43, 18, "drawback is the faintest, and copy.", paint.plain)
+  frame.put(43, 20, "Then copy the copy, until only the", paint.plain)
+  frame.put(43, 21, "good lines are left.", paint.plain)
   paint.key_help(edit frame, [("Any key", "to the game")])
 }
 

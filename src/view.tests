@@ -146,9 +146,15 @@ test "the rules give the real numbers, and show a tie going to the lowest line" 
     expect screen.contains(fact)
   }
 
-  parent = read_card(screen, 2, 15) else panic("there's no example")
+  parent = read_card(screen, 2, 16) else panic("there's no example")
   expect parent.lines.map(line => line.ink) == [2, 2, 4]
-  expect read_card(screen, 24, 15)?.lines == [parent.lines[0], parent.lines[2]]
+  expect read_card(screen, 24, 16)?.lines == [parent.lines[0], parent.lines[2]]
+}
+
+test "the rules explain notices, and give their keys" {
+  screen = screen_after("?")
+  expect screen.contains("notices change the rules for next week alone. 1 or 2 takes or drops")
+  expect screen.contains("for free. In the game, i shows what each one does.")
 }
 
 test "the rules say when noise drops, and don't promise a copy room after the last week" {
