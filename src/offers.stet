@@ -17,6 +17,7 @@ const for_the_copy_room: List<Notice> = [:student_teacher, :inspection]
 // Returns the notices that are offered for a week, counting from 1.
 pub fn for_week(seed: u64, week: Int) -> Offer {
   require first_week <= week <= weeks_in_term
+  claim result == for_term(seed)[week - 2]
 
   for_term(seed)[week - first_week]
 }
