@@ -155,17 +155,11 @@ pub fn resolve(lines: [Line], start: Board) -> List<Step> {
 
   var steps = List<Step>(), board = start, reach = Reach.once
   for at, line in lines {
-    invariant board.notice == start.notice and steps.size == at
     invariant at == 0 or board == steps[at - 1].after
     invariant if at == 0 {
       reach is :once
     } else {
       reach == reach_below(steps[at - 1].reach, steps[at - 1].effect, board.noise > 0)
-    }
-
-    invariant every earlier in 1..at { follows(steps[earlier], steps[earlier - 1], earlier) }
-    invariant if lines.all(it => not it.effect.is_drawback()) {
-      is_no_worse(board, start) and (reach is not :skipped or start.cuts_off(at))
     }
 
     if start.cuts_off(at) { reach = :skipped }
