@@ -16,14 +16,33 @@ It needs a terminal of at least 80 by 24. The first screen gives the rules.
 
     stet build
     tmp/main             # a new term
-    tmp/main --seed 7    # term no. 7, which always has the same inks and goals
+    tmp/main --seed 7    # term no. 7, which always has the same inks, usual goals and offers
 
 | Where | Keys |
 |-|-|
 | In class | ← → choose a card, Enter or Space plays it, n ends the lesson |
-| In the copy room | ← → choose a card, ↑ ↓ choose a line, r retraces, c copies, b bins, u undoes, n starts next week |
+| In the copy room | ← → choose a card, ↑ ↓ choose a line, r retraces, c copies, b bins, u undoes, 1 or 2 takes a notice, n starts next week |
 | At the report card | a starts another term |
-| In all three | ? shows the rules, q quits |
+| In all three | ? shows the rules, i shows what the notices do, q quits |
+
+## Staffroom notices
+Each copy room offers two notices for the coming week, and you may take one or neither. 1 or 2 takes
+that notice in place of the other, and the same key again drops it. That's free, and u doesn't undo
+it. Starting the week fixes your choice, and the notice's rules end with the week.
+
+| Notice | For that week |
+|-|-|
+| School Trip | There's no Wednesday lesson. Monday and Friday have 5 periods. Science lines teach 2 more. |
+| Wet Play | Lessons have 5 periods. Each, Monday's too, starts by adding 1 noise, after the usual drop. |
+| Book Week | Reading lines teach 2 more, and Sums lines 1 less. |
+| Mock Exams | Only the top two lines that a card still has happen. |
+| Parents' Evening | Noise +1 does nothing. Friday has 2 periods. |
+| Chickenpox | Every goal is 3 lower. Lessons deal 3 cards. |
+| Student Teacher | Lessons deal 7 cards. The week starts with 6 prep. |
+| Inspection | Every goal is 2 higher. The week starts with 12 prep. |
+
+"More" and "less" apply to teaching lines alone, and not to losses such as Reading -1. A notice's prep
+goes to the copy room after its week, and stars are judged against the goals as it changed them.
 
 ## What's proved
 - A copy has exactly its parent's lines, in order, minus the faintest, and a tie goes to the lowest
@@ -31,8 +50,8 @@ It needs a terminal of at least 80 by 24. The first screen gives the rules.
 - A card that's played spends its period, and then resolves the lines that it has, and no others, from
   top to bottom. Each line starts where the one above left off, and one that's skipped does nothing.
   The lines of a card with no drawbacks never set the class back.
-- Each lesson has three periods, and deals five cards with the rest of the deck in the pile. No card
-  is left out, dealt twice or played twice.
+- Each lesson has three periods, and deals five cards with the rest of the deck in the pile, or as many
+  as its notice says. No card is left out, dealt twice or played twice.
 - Any card in the hand can be played while there's a period left. It's the one that leaves the hand,
   and a card is drawn for each time that a Draw 1 happens, while the pile lasts.
 - A term starts with ten cards, and never has fewer. A move only changes the deck by copying, binning
@@ -41,43 +60,57 @@ It needs a terminal of at least 80 by 24. The first screen gives the rules.
 - A job in the copy room is done just when it's possible and there's prep for it, and is paid for
   once. A move that's refused changes nothing.
 - The board carries over between a week's lessons, less a point of noise. Friday's prep goes to the
-  copy room, and Monday starts quiet, with nothing taught and 8 prep.
+  copy room, and Monday starts quiet, with nothing taught and 8 prep. Wet Play's noise and a
+  notice's prep are the only exceptions.
+- The offers depend only on the term's number and the week. The two differ, a term has all eight, none
+  comes two weeks running, and week 8 has neither Student Teacher nor Inspection.
+- Each visit starts with neither notice taken. 1 or 2 takes or drops one whatever the prep, and changes
+  nothing else in the term, nor what u can undo. u never changes the choice.
+- A week is played and recorded under just the notice that was taken when it started, and week 1 under
+  none. Each notice changes the lessons, lines, goals and prep by the numbers in the table above.
 - Moving on is never refused before the report card, and always brings it a step nearer.
-- A week's goals are the same from the copy room before it to its Friday. Friday's board goes on the
-  record unchanged, the stars count just the goals that were met, and each grade is the best that
-  those stars are enough for.
+- From the copy room before a week to its Friday, only choosing a notice changes its goals. Friday's
+  board goes on the record unchanged, the stars count just the goals that were met, and each grade is
+  the best that those stars are enough for.
 - The keys that play, retrace, copy and bin act on the selected card and line, which always exist
   unless the hand is empty or the card is blank. Quitting mid-term by q, ending a lesson early and
   leaving prep unspent each ask their own question, and happen just when the next key is y.
-- Undo puts the term back just as it was before the last job, and can't reach outside this visit to
-  the copy room.
+- Undo puts the term back just as it was before the last job, apart from the choice of notice, and
+  can't reach outside this visit to the copy room.
 - The code that takes keys and draws the screens never looks up a card or a line that isn't there.
 
 The proofs start once a key has reached the game, and don't cover what the screen then shows. They
 cover only the calls that return, and it isn't proved that the terminal library never crashes.
 
 ## What's checked as it runs
-That no tally overflows, and that the copy room has a finished week to show. If either failed, it
-would stop that key with a panic rather than give a wrong answer.
+That no tally overflows, that there's always a notice left to offer, and that undo can keep the choice
+of notice. If one failed, it would stop that key with a panic rather than give a wrong answer.
 
 ## What's only tested
-- How much each effect other than Draw 1 does, against a plain model.
+- How much Hush and the Period and Prep lines do, and that a line changes no other tally. A plain model
+  checks whole cards under each notice.
+- That a term with no notice taken is as it was before there were notices, against five recorded terms,
+  and that the offers vary from term to term.
 - The numbers in the tables: the prices of jobs, the weeks' goals, the grades' percentages and how
   far the originals' inks vary. Also that a shuffle can put any card anywhere in the hand.
 - All of the drawing, which the tests read back from the screen as a player would:
   - Each card has the lines, order, inks and × marks of the card that the rules hold.
-  - Enter does what the chalkboard and the forecast promised, over whole terms of random play.
-  - The copy room's deck, preview and notes match a plain model after each key, and its noticeboard
-    matches Friday's chalkboard and the next Monday's.
-  - The report card has the right stars, grades, large letter and remark for every total of stars.
+  - Enter does what the chalkboard and the forecast promised, over whole terms of random play, and
+    under each notice. Both say where a notice changes a card.
+  - The copy room's deck, preview, notes and ticked notice match a plain model after each key, and its
+    noticeboard matches Friday's chalkboard and the next Monday's, notice and all.
+  - The report card has the right stars, grades, large letter and remark for every total of stars, and
+    lists each week's notice.
   - The forecast says which lines are doubled or skipped, on every card that can be bred, and the
     rules screen agrees with a term that's played.
-  - Each effect has its own explanation, and words stand out from their background in 256 colors.
+  - Each effect and each notice has its own explanation, and words stand out from their background in
+    256 colors.
 - Which keys reach the game: none while the window is too small, and none with Alt or Ctrl.
 - Where the selection goes after an arrow key or a move, which card is the best worksheet, the
   command line, and that whole terms of random keys don't crash.
 - The balance. A simulated player who never copies, or copies blindly, usually gets a D, and one who
-  breeds cards while looking a single copy ahead usually gets a B.
+  breeds cards while looking a single copy ahead usually gets a B. Neither takes notices, so nothing
+  checks their balance.
 
 Nothing checks the colors on a 16-color terminal, where they depend on its theme.
 
@@ -87,7 +120,8 @@ Nothing checks the colors on a 16-color terminal, where they depend on its theme
 | effect, card, worksheets | Lines, copying and retracing, and the ten originals |
 | board, lesson | Resolving a card, and playing a hand |
 | goals, term, refusal, report | The weeks, the moves and the grades |
+| notice, offers | The eight notices, and which two each week offers. Each one's rules are in the module that it changes |
 | app | What each key does |
-| view, paint, classroom, copy_room, report_card, help | The screens |
+| view, paint, classroom, copy_room, report_card, help, staffroom | The screens |
 
 A module's tests are beside it. player.tests has the helpers that type keys and read the screen.
