@@ -1,11 +1,8 @@
 # Notes
 
 ## Open questions about the spec
-- **Must all eight notices turn up in one term, or only across terms?** Here every term offers all
-  eight, which meets both readings. Weeks 2 to 5 offer each of them once.
-- **Does noise eat into a notice's "2 more"?** Here it does: a line teaches its number, plus or minus
-  the notice's, less the noise, and never below 0. So in Book Week, Reading +1 teaches 1 at a noise
-  of 2, and nothing at 3.
+- **Should sorting change what's dealt afterwards?** Here it doesn't, because of rule 10. The sorted
+  order is the copy room's, and lessons shuffle the deck as it would stand if I had never sorted it.
 
 ## Rules that must always hold
 1. A copy has exactly its parent's lines, in order, minus the faintest. Of equally faint lines, the
@@ -21,6 +18,8 @@
 9. Under any notice, playing a card does what the forecast said.
 10. If I never take a notice, a numbered term has the same inks, goals, deals and results as it had
     before there were notices.
+11. Sorting never adds, loses or alters a card, and never costs prep.
+12. Sorted or not, r, c and b act on the card that's shown as selected.
 
 ## Other rules
 These are the rules of a week with no notice. README.md says what each notice changes.
@@ -42,7 +41,7 @@ These are the rules of a week with no notice. README.md says what each notice ch
   never at 5, so any card can be bred down to just its good lines. Ink doesn't affect a line's
   strength, and a copy's lines are as dark as its parent's.
 - A card with one line makes a blank copy, which can be played or binned but not copied.
-- Jobs can be undone until the next week starts. Plays can't.
+- Jobs and sorts can be undone until the next week starts. Plays can't.
 - A+ needs all of the stars, A 85%, B 70%, C 55% and D 40%, for a subject and for the term alike.
 - Quitting mid-term, ending a lesson early and leaving prep unspent each need a y. Ctrl-C quits at once.
 - A game key that's pressed with Alt or Ctrl does nothing, even where any key would do.
@@ -52,11 +51,12 @@ These are the rules of a week with no notice. README.md says what each notice ch
 ## Notices
 - Each copy room offers two different notices for the coming week, and week 1 has none. The offers
   depend only on the term's number and the week. No notice is offered two weeks running, and Student
-  Teacher and Inspection aren't offered for week 8.
+  Teacher and Inspection aren't offered for week 8. Every term offers all eight.
 - Each visit starts with neither taken. 1 or 2 takes that notice in place of the other, and the same
   key again drops it. That's free, even with no prep left. Starting the week fixes the choice.
 - Choosing isn't a job: u never changes the choice, and choosing never changes what u can undo.
 - "More" and "less" apply to teaching lines alone, each time that one happens, and not to losses.
+  Noise eats into "2 more": in Book Week, Reading +1 teaches 1 at a noise of 2, and nothing at 3.
 - In Mock Exams a doubled line still counts as one of the two, and "Next twice" does nothing if it's
   the second.
 - On a School Trip, noise drops just 1 between Monday and Friday.
@@ -65,3 +65,14 @@ These are the rules of a week with no notice. README.md says what each notice ch
 - The copy room names both notices, ticks the one that's taken, and shows next week's goals as it
   changes them. The chalkboard names the week's notice, and it and the forecast say where that
   changes a result. i shows what each notice does, and the report card lists each week's.
+
+## Sorting
+- In the copy room, s puts blank sheets first, and then the other cards by how many drawbacks they
+  have, most first. Each line that's marked × counts as one, even if it's doubled or never reached.
+  Cards that tie keep their order. The first card is then selected, with the pen on its top line.
+- The order lasts until the next sort, on later visits too. A copy lands just after its parent, and
+  binning closes the gap. Another term starts in the usual order.
+- Sorting is free, even with no prep left, and keeps the choice of notice. u takes a sort back in its
+  turn, with the selection and the pen.
+- If the deck is already in order, s says so, moves neither the selection nor the pen, and gives u
+  nothing more to undo. In class and at the report card, s does nothing.
