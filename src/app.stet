@@ -4,6 +4,7 @@ must only panic explicitly
 import extra/tui { Key }
 import ./card { Card }
 import ./notice { Notice }
+import ./order { Order }
 import ./term { Job, Move, Term }
 
 // Two turns of the handle, in quarter turns.
@@ -15,12 +16,13 @@ pub type Prompt = help | notices | confirm_quit | confirm_moving_on
 // Which way an arrow key moves the selection or the pen.
 type Direction = Int where it == -1 or it == 1
 
-// How things stood before a job. The copy room hides nothing, so taking a job back is fair.
-data Snapshot { game: Term, selected: Size, line: Size }
+// How things stood before a job or a sort. The copy room hides nothing, so taking one back is fair.
+data Snapshot { game: Term, order: Order, selected: Size, line: Size }
 
 // The screens can read the term, but only a key changes it.
 pub type App {
   pub readonly game: Term,
+  pub readonly order: Order,  // how the copy room lays the deck out
   pub prompt: Prompt? = none,
   pub readonly selected: Size = 0,  // a position in `cards()`
   pub readonly line: Size = 0,  // the line of that card that the pen is on
@@ -31,15 +33,18 @@ pub type App {
 }
   // Undo can't reach back past the copy room's door, to take back a play or a week.
   claim every earlier in @undo_history { is_same_visit(earlier.game, @game) }
-  claim every earlier in @undo_history { points_at(earlier.game, earlier.selected, earlier.line) }
-  claim points_at(@game, @selected, @line)
+  claim every earlier in @undo_history {
+    points_at(earlier.game, earlier.order, earlier.selected, earlier.line)
+  }
+  claim points_at(@game, @order, @selected, @line)
 
-// The selection is on a card that's on the desk, and the pen is on one of its lines, unless there
-// are none. The screens look both up without checking.
-spec fn points_at(game: Term, selected: Int, line: Int) -> Bool {
-  match game.phase {
+// The order covers the deck, the selection is on a card that's on the desk, and the pen is on one
+// of its lines, unless there are none. The screens look all three up without checking.
+spec fn points_at(game: Term, order: Order, selected: Int, line: Int) -> Bool {
+  order.places.size == game.deck.size and match game.phase {
     :teaching(_, current) => line == 0 and 0 <= selected < max(current.hand.size, 1)
-    else => 0 <= selected < game.deck.size and 0 <= line < max(game.deck[selected].lines.size, 1)
+    else => 0 <= selected < game.deck.size
+      and 0 <= line < max(game.deck[order.places[selected]].lines.size, 1)
   }
 }
 
@@ -63,9 +68,9 @@ spec fn App.move_for(self, key: Key) -> Move? {
     (some(:confirm_moving_on), _, :char('y' | 'Y')) => :next
     (none, :teaching(_, current), :enter | :char(' ' | 'n')) if current.is_over() => :next
     (none, :teaching(..), :enter | :char(' ')) => :play(@selected)
-    (none, :copying(_), :char('r')) => :work(:retrace(@line), @selected)
-    (none, :copying(_), :char('c')) => :work(:duplicate, @selected)
-    (none, :copying(_), :char('b')) => :work(:bin, @selected)
+    (none, :copying(_), :char('r')) => :work(:retrace(@line), @place_in_deck())
+    (none, :copying(_), :char('c')) => :work(:duplicate, @place_in_deck())
+    (none, :copying(_), :char('b')) => :work(:bin, @place_in_deck())
     (none, :copying(_), :char('1')) => :choose(toggled(@game.notice, @game.offer()[0]))
     (none, :copying(_), :char('2')) => :choose(toggled(@game.notice, @game.offer()[1]))
     (none, :copying(0), :char('n')) => :next
@@ -89,13 +94,25 @@ spec fn App.prompt_for(self, key: Key) -> Prompt? {
   }
 }
 
-pub fn App.new(seed: u64) -> App { App { game: Term.new(seed) } }
+pub fn App.new(seed: u64) -> App {
+  game = Term.new(seed)
+  App { order: Order.new(game.deck.size), game }
+}
 
-// The cards that are on the desk.
-pub fn App.cards(self) -> [Card] { on_desk(@game) }
+// The cards that are on the desk, from left to right.
+pub fn App.cards(self) -> List<Card> {
+  if @game.phase is :teaching(_, current) { current.hand } else { @order.lay_out(@game.deck) }
+}
 
-fn on_desk(game: Term) -> [Card] {
-  if game.phase is :teaching(_, current) { current.hand } else { game.deck }
+fn count_on_desk(game: Term) -> Size {
+  if game.phase is :teaching(_, current) { current.hand.size } else { game.deck.size }
+}
+
+// Where the selected card is in the term's deck, which is how a move names it.
+pub fn App.place_in_deck(self) -> Size {
+  proved require @game.phase is :copying(_)
+
+  @order.places[@selected]
 }
 
 pub fn App.press(edit self, key: Key) {
@@ -115,11 +132,7 @@ pub fn App.press(edit self, key: Key) {
     if identical(@game, old @game) {
       identical(@undo_history, old @undo_history)
     } else {
-      identical(
-        @undo_history,
-        old @undo_history
-          + [Snapshot { game: old @game, selected: old @selected, line: old @line }],
-      )
+      identical(@undo_history, old @undo_history + [(old self).snapshot()])
     }
   }
 
@@ -184,6 +197,7 @@ fn App.press_in_copy_room(edit self, key: Key, prep: Size) {
     :char('r') => @work(:retrace(@line))
     :char('c') => @work(:duplicate)
     :char('b') => @work(:bin)
+    :char('s') => @sort()
     :char('u') => @undo()
     :char('1') => @toggle(@game.offer()[0])
     :char('2') => @toggle(@game.offer()[1])
@@ -195,9 +209,10 @@ fn App.press_in_copy_room(edit self, key: Key, prep: Size) {
 fn App.work(edit self, job: Job) {
   proved require @game.phase is :copying(_)
 
-  title = copy @cards()[@selected].title
-  before = Snapshot { game: @game, selected: @selected, line: @line }
-  if not @attempt(:work(job, @selected)) { return }
+  place = @place_in_deck()
+  title = copy @game.deck[place].title
+  before = @snapshot()
+  if not @attempt(:work(job, place)) { return }
   @undo_history.push(before)
   if job is :duplicate { @crank = crank_per_copy }
   match job {
@@ -205,6 +220,16 @@ fn App.work(edit self, job: Job) {
     :duplicate => @reply = "Ka-chunk! A cool, damp copy of {title} lands beside its parent."
     :bin => @reply = "{title} goes in the bin."
   }
+}
+
+fn App.sort(edit self) {
+  proved require @game.phase is :copying(_)
+
+  sorted = @order.worst_first(@game.deck)
+  if sorted == @order { return @reply.add("The deck is already in order.") }
+  @undo_history.push(@snapshot())
+  (@order, @selected, @line) = (sorted, 0, 0)
+  @reply = "You sort the deck, worst sheets first."
 }
 
 fn App.toggle(edit self, offered: Notice) {
@@ -217,17 +242,21 @@ fn App.toggle(edit self, offered: Notice) {
   }
 }
 
+fn App.snapshot(self) -> Snapshot {
+  Snapshot { game: @game, order: @order, selected: @selected, line: @line }
+}
+
 // A snapshot has the notice that was taken at the time, so the present choice is made again.
 fn App.undo(edit self) {
   before = @undo_history.pop() else return @reply.add("There's nothing to undo.")
   taken = @game.notice
-  (@game, @selected, @line) = (before.game, before.selected, before.line)
+  (@game, @order, @selected, @line) = (before.game, before.order, before.selected, before.line)
   @game.make(:choose(taken)) catch _ { panic("the offers changed during a visit") }
   @reply = "Undone. Nobody saw."
 }
 
 fn App.select(edit self, at: Size) {
-  proved require points_at(@game, at, 0)
+  proved require points_at(@game, @order, at, 0)
 
   (@selected, @line) = (at, 0)
 }
@@ -235,12 +264,12 @@ fn App.select(edit self, at: Size) {
 fn App.step_line(edit self, by: Direction) {
   proved require @game.phase is :copying(_)
 
-  count = @cards()[@selected].lines.size
+  count = @game.deck[@place_in_deck()].lines.size
   if count > 0 { @line = (@line + by).floor_mod(count) }
 }
 
 fn App.step_card(edit self, by: Direction) {
-  count = @cards().size
+  count = count_on_desk(@game)
   if count > 0 { @select((@selected + by).floor_mod(count)) }
 }
 
@@ -253,15 +282,19 @@ fn App.move_on(edit self) {
 // Makes the move and returns true, or else says why it's refused.
 fn App.attempt(edit self, move: Move) -> Bool {
   proved require move is not :next or (@undo_history.is_empty() and @selected == 0 and @line == 0)
-  proved require if move is :play(at) | :work(_, at) { at == @selected }
+  proved require if move is :play(at) { at == @selected }
+  proved require if move is :work(_, at) { @game.phase is :copying(_) and at == @place_in_deck() }
 
   @game.make(move) catch refusal {
     @reply = refusal.message
     return false
   }
 
+  if move is :work(:duplicate, _) { @order.add_copy(@selected) }
+  if move is :work(:bin, _) { @order.bin(@selected) }
+
   // The last card in the row may have just left it.
-  if @selected > 0 and @selected == on_desk(@game).size { @selected -= 1 }
+  if @selected > 0 and @selected == count_on_desk(@game) { @selected -= 1 }
   if move is :work(:bin, _) { @line = 0 }
   true
 }

@@ -38,14 +38,14 @@ pub fn draw(edit frame: Frame, state: App, prep: Size) {
   game = state.game
   paint.header(edit frame, "After week {game.weeks.size} · The copy room · ★ {game.stars()}")
   noticeboard(edit frame, game, prep)
-  paint.card_row(edit frame, deck_row, game.deck, state.selected, state.line)
+  paint.card_row(edit frame, deck_row, state.cards(), state.selected, state.line)
   machine(edit frame, state.crank)
-  if game.preview(state.selected) is some(made) {
+  if game.preview(state.place_in_deck()) is some(made) {
     frame.put(preview_column + 4, bench_row, "Preview", paint.accent)
     paint.card(edit frame, preview_column, bench_row + 1, made)
   }
 
-  notes(edit frame, game.deck[state.selected], state.line)
+  notes(edit frame, game.deck[state.place_in_deck()], state.line)
   paint.key_help(edit frame, [
     ("←→", "card"),
     ("↑↓", "line"),

@@ -80,6 +80,130 @@ test "1 only says no to a question, and takes no notice" {
   expect read_choice(type_keys(edit state, "{to_copy_room}{each("n", "q", "?")}1")).taken is none
 }
 
+// Term 7's first copy room, with 8 prep.
+fn term_7() -> App {
+  var state = App.new(7)
+  _ = type_keys(edit state, to_copy_room)
+  state
+}
+
+// Pages along the whole deck and back to the selected card, which puts the pen on its top line.
+fn read_deck(edit state: App) -> List<Card> {
+  size = state.game.deck.size
+  var deck = List.filled(size, Card { title: "unseen", lines: [] })
+  for _ in 0..size {
+    desk = read_desk(type_keys(edit state, right), 5)
+    at = desk.selected else panic("no card is selected")
+    deck[at] = desk.cards[at - desk.more_before]
+  }
+
+  deck
+}
+
+fn names(deck: [Card]) -> Text {
+  deck
+    .map(it => if it.generation == 0 { it.title } else { "{it.title} {it.generation}" })
+    .join(", ")
+}
+
+const usual_order = "Spelling Bee, Times Tables, Volcano Model, Silent Reading, Pop Quiz, "
+  + "Pond Life, Long Division, Word Search, Class Play, Weather Chart"
+
+const two_drawbacks =
+  "Spelling Bee, Times Tables, Volcano Model, Silent Reading, Pop Quiz, Word Search"
+
+const sorted_order = "Long Division, Class Play, {two_drawbacks}, Pond Life, Weather Chart"
+
+test "s puts the worst sheets first, and selects the first one's top line, for free" {
+  var state = term_7()
+  screen = type_keys(edit state, "{each("", "{left}{down}")}s")
+  desk = read_desk(screen, 5)
+  expect desk.selected == 0 and desk.pen == 0
+  expect screen.contains("The copy loses Prep -1") and screen.contains("Prep left 8")
+  expect names(read_deck(edit state)) == sorted_order
+}
+
+test "u takes back a sort, and then the job before it" {
+  var state = term_7()
+  expect type_keys(edit state, "cs").contains("Prep left 6")
+  expect names(read_deck(edit state))
+    == "Long Division, Class Play, {two_drawbacks}, Spelling Bee 1, Pond Life, Weather Chart"
+  expect type_keys(edit state, "u").contains("Prep left 6")
+  expect names(read_deck(edit state)) == usual_order.replace("Bee", "Bee, Spelling Bee 1")
+  expect type_keys(edit state, "u").contains("Prep left 8")
+  expect names(read_deck(edit state)) == usual_order
+}
+
+test "after a sort, c and b act on the selected card, and the deck doesn't sort itself" {
+  var state = term_7()
+  made = read_card(type_keys(edit state, "sc"), 16, 5) else panic("there's no second card")
+  expect names([made]) == "Long Division 1"
+  expect made.lines.map(line => line.effect.label()) == ["Quiet only", "Sums +5", "Science -2"]
+  expect type_keys(edit state, "b").contains("Prep left 5")
+  expect names(read_deck(edit state)) == sorted_order.replace("Division", "Division 1")
+  _ = type_keys(edit state, "s")
+  expect names(read_deck(edit state))
+    == "Class Play, Long Division 1, {two_drawbacks}, Pond Life, Weather Chart"
+}
+
+test "a blank sheet comes first, and sorting needs no prep" {
+  var state = term_7()
+  expect type_keys(edit state, "{"c{right}".repeat(4)}s").contains("Prep left 0")
+  deck = read_deck(edit state)
+  expect deck[0].lines.is_empty()
+  expect names(deck)
+    == "Spelling Bee 4, Long Division, Class Play, {two_drawbacks}, Spelling Bee 1, Pond Life, "
+      + "Weather Chart, Spelling Bee 2, Spelling Bee 3"
+}
+
+test "a deck that's already in order is left alone, and gives u nothing more to undo" {
+  var state = term_7()
+  again = type_keys(edit state, "{right}{down}s1{right}s")
+  expect again.contains("The deck is already in order.") and read_desk(again, 5).selected == 1
+  expect read_card(again, 16, 5)?.title == "Class Play"
+
+  undone = type_keys(edit state, "u")
+  expect read_desk(undone, 5).selected == 1 and read_desk(undone, 5).pen == 1
+  expect read_choice(undone).taken == :chickenpox
+  expect names(read_deck(edit state)) == usual_order
+  expect type_keys(edit state, "u").contains("There's nothing to undo.")
+}
+
+test "after a sort, r darkens the line that's shown under the pen, and no other" {
+  var state = term_7()
+  _ = type_keys(edit state, "s")
+  var deck = read_deck(edit state)
+  expect deck[1].title == "Class Play" and deck[1].lines[1] == card.Line { effect: :noise, ink: 3 }
+  expect type_keys(edit state, "{right}{down}r").contains("Prep left 7")
+  deck[1].lines[1].ink = 4
+  expect read_deck(edit state) == deck
+}
+
+test "s does nothing in class or at the report card, or when it answers a question" {
+  var state = App.new(7)
+  expect names(read_desk(type_keys(edit state, "s"), 8).cards)
+    == "Volcano Model, Class Play, Word Search, Pond Life, Times Tables"
+  before = type_keys(edit state, each(right, "ny".repeat(31)))
+  expect type_keys(edit state, "s") == before and state.order == App.new(7).order
+
+  state = term_7()
+  _ = type_keys(edit state, "nsqs?sis")
+  expect names(read_deck(edit state)) == usual_order
+}
+
+test "the order lasts to later visits, out of undo's reach, but not into another term" {
+  var state = term_7()
+  _ = type_keys(edit state, "s{left}c")
+  deck = read_deck(edit state)
+  for _ in 2..=7 {
+    expect type_keys(edit state, "ny{to_copy_room}u").contains("There's nothing to undo.")
+    expect read_deck(edit state) == deck
+  }
+
+  _ = type_keys(edit state, "ny{to_copy_room}a{to_copy_room}")
+  expect state.game.seed == 8 and names(read_deck(edit state)) == usual_order
+}
+
 // A plain reading of the copy room's rules and keys, which shares no code with the game.
 data Model { deck: List<Card>, prep: Int, selected: Int = 0, pen: Int = 0, taken: Size? = none }
 

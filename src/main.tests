@@ -90,8 +90,8 @@ test "Alt-Enter on the rules screen plays no card" {
 test "a key that's pressed with Alt or Ctrl does nothing, on any screen" {
   run_as_written()
   to_screen = each("", " ", " n", " q", " {to_copy_room}c", " {"ny".repeat(31)}")
-  with_alt = "\r ?12abcinqruy".char_list().map(key => "\x1b{key}")
-  with_ctrl = "abnqruy".bytes.map(letter => "{Char(letter & 0x1f)}")
+  with_alt = "\r ?12abcinqrsuy".char_list().map(key => "\x1b{key}")
+  with_ctrl = "abnqrsuy".bytes.map(letter => "{Char(letter & 0x1f)}")
   arrows: List<Text> = ["\x1b[1;3B", "\x1b[1;3C", "\x1b[1;5B", "\x1b[1;5C"]
   before = screen_after([to_screen])
   for chord in with_alt + with_ctrl + arrows { expect screen_after([to_screen, chord]) == before }
