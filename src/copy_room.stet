@@ -81,7 +81,9 @@ fn noticeboard(edit frame: Frame, game: Term, prep: Size) {
   }
 
   frame.put(60, 2, "Prep left {prep}", paint.gold)
-  frame.put(60, 3, "{game.deck.size} cards", paint.plain)
+  frame.put(60, 3, "{game.deck.size} cards  ", paint.plain)
+  frame.append("s", paint.gold)
+  frame.append(" sort", paint.quiet)
   frame.put(60, 4, "i", paint.gold)
   frame.append(" what they do", paint.quiet)
 }

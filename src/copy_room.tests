@@ -204,6 +204,17 @@ test "the order lasts to later visits, out of undo's reach, but not into another
   expect state.game.seed == 8 and names(read_deck(edit state)) == usual_order
 }
 
+test "the copy room shows every key at 80 by 24" {
+  var state = term_7()
+  screen = type_keys(edit state, "")
+  for key in [
+    "←→ card", "↑↓ line", "r retrace", "c copy", "b bin", "s sort", "u undo", "n done", "? help",
+    "q quit", "1 [ ]", "2 [ ]", "i what they do",
+  ] {
+    expect screen.contains(key)
+  }
+}
+
 // A plain reading of the copy room's rules and keys, which shares no code with the game.
 data Model { deck: List<Card>, prep: Int, selected: Int = 0, pen: Int = 0, taken: Size? = none }
 
@@ -273,7 +284,7 @@ fn expect_shown(screen: Str, model: Model) {
   expect desk.shows(model.deck, model.selected)
   expect desk.pen == if sheet.lines.is_empty() { none } else { model.pen }
   expect text_at(screen, 60, 2, 20) == "Prep left {model.prep}"
-  expect text_at(screen, 60, 3, 20) == "{model.deck.size} cards"
+  expect text_at(screen, 60, 3, 20) == "{model.deck.size} cards  s sort"
   expect read_card(screen, 24, 14) == plain_copy(sheet)
   choice = read_choice(screen)
   expect choice.taken == model.taken.map(at => choice.offer[at])
