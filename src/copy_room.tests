@@ -1,4 +1,5 @@
 import random
+import extra/tui { Key }
 import ./term
 import ./player {
   down, left, read_card, read_chalked_notice, read_choice, read_desk, right, take_turn, text_at,
@@ -215,8 +216,34 @@ test "the copy room shows every key at 80 by 24" {
   }
 }
 
-// A plain reading of the copy room's rules and keys, which shares no code with the game.
-data Model { deck: List<Card>, prep: Int, selected: Int = 0, pen: Int = 0, taken: Size? = none }
+// A plain reading of the copy room's rules and keys, which shares no code with the game. Each
+// card of `deck` has a tag, and `unsorted_tags` is how those would lie if s had never been pressed.
+data Model {
+  deck: List<Card>,
+  tags: List<Int> = [0, 1, 2, 3, 4, 5, 6, 7, 8, 9],
+  unsorted_tags: List<Int> = [0, 1, 2, 3, 4, 5, 6, 7, 8, 9],
+  prep: Int,
+  selected: Int = 0,
+  pen: Int = 0,
+  taken: Size? = none,
+}
+
+fn position(tags: [Int], tag: Int) -> Size { tags.find(tag) else panic("{tag} is lost") }
+
+fn Model.card(self, tag: Int) -> Card { @deck[position(@tags, tag)] }
+
+// Picks out the blank sheets, then those with five drawbacks, and so on down to none.
+fn Model.sorted_tags(self) -> List<Int> {
+  var sorted = @tags.filter(tag => @card(tag).lines.is_empty())
+  for wanted in [5, 4, 3, 2, 1, 0] {
+    for tag in @tags {
+      drawbacks = @card(tag).lines.filter(line => line.effect.is_drawback())
+      if drawbacks.size == wanted and not sorted.has(tag) { sorted.push(tag) }
+    }
+  }
+
+  sorted
+}
 
 type Press =
   | previous_card
@@ -229,9 +256,10 @@ type Press =
   | undo
   | first_notice
   | second_notice
+  | sort
 
 fn keys_for(press: Press) -> Str {
-  [left, right, up, down, "r", "c", "b", "u", "1", "2"][Int(press)]
+  [left, right, up, down, "r", "c", "b", "u", "1", "2", "s"][Int(press)]
 }
 
 fn line_to_lose(sheet: Card) -> Size? {
@@ -264,12 +292,21 @@ fn Model.press(edit self, press: Press, edit history: List<Model>) {
     :duplicate if @prep >= 2 and plain_copy(sheet) is some(made) => {
       history.push(self)
       @deck.insert(@selected + 1, made)
+      tag = 10 + history.size
+      @unsorted_tags.insert(position(@unsorted_tags, @tags[@selected]) + 1, tag)
+      @tags.insert(@selected + 1, tag)
       @prep -= 2
     }
     :bin if @prep >= 1 and @deck.size > 10 => {
       history.push(self)
       @deck.remove(@selected)
+      @unsorted_tags.remove(position(@unsorted_tags, @tags.remove(@selected)))
       (@prep, @selected, @pen) = (@prep - 1, min(@selected, @deck.size - 1), 0)
+    }
+    :sort if @sorted_tags() != @tags => {
+      history.push(self)
+      tags = @sorted_tags()
+      self = Model { ..self, deck: tags.map(tag => @card(tag)), tags, selected: 0, pen: 0 }
     }
     :undo if history.pop() is some(earlier) => self = Model { ..earlier, taken: @taken }
     :first_notice => @taken = if @taken == 0 { none } else { 0 }
@@ -312,7 +349,8 @@ fn expect_agreement(seed: u64, presses: [Press]) {
   for press in presses {
     model.press(press, edit history)
     expect_shown(type_keys(edit state, keys_for(press)), model)
-    expect state.game.deck == model.deck
+    expect state.cards() == model.deck
+    expect state.game.deck == model.unsorted_tags.map(tag => model.card(tag))
   }
 }
 
@@ -327,4 +365,47 @@ test "the model also agrees about a blank card, the darkest ink and binning the 
   expect_agreement(1, to_blank + [:line_down, :line_up, :retrace, :duplicate, :undo, :undo])
   expect_agreement(1, List.filled(5, Press.retrace) + [:duplicate, :undo, :undo])
   expect_agreement(1, [:previous_card, :duplicate, :next_card, :line_down, :bin, :undo])
+}
+
+test "the model agrees about sorting a blank card, and binning the last card of a sorted deck" {
+  to_blank = List.filled_by(8, at => if at % 2 == 0 { Press.duplicate } else { :next_card })
+  expect_agreement(1, to_blank + [:sort, :line_down, :sort, :bin, :undo, :undo])
+  expect_agreement(1, [:duplicate, :sort, :previous_card, :line_down, :bin, :sort, :undo, :undo])
+}
+
+// Moves the selection to the card, by the keys alone.
+fn go_to(edit state: App, sheet: Card) {
+  while state.cards()[state.selected] != sheet { state.press(:right) }
+}
+
+test "a player who sorts gets the same deals and report card as one who does the same jobs" {
+  var rng = random.new(each(0..6)), plain = App.new(rng.next()), tidy = copy plain
+  while plain.game.phase is not :over {
+    if plain.game.phase is :teaching(..) {
+      expect type_keys(edit tidy, "") == type_keys(edit plain, "")
+      tidy.press(:enter)
+      plain.press(:enter)
+      continue
+    }
+
+    for job in "crcbc".char_list() {
+      tidy.press(:char('s'))
+
+      // Which of two cards that are just alike was meant can't be told, so neither is picked.
+      deck = tidy.cards()
+      sheet = rng.choice(deck.filter(it => deck.count(other => other == it) == 1)) else break
+      go_to(edit tidy, sheet)
+      go_to(edit plain, sheet)
+      for key in [Key.left, :right, :char(job)] {
+        tidy.press(key)
+        plain.press(key)
+      }
+    }
+
+    expect tidy.cards() != plain.cards()
+    leave = if plain.game.phase is :copying(0) { "n" } else { "ny" }
+    expect type_keys(edit tidy, leave) == type_keys(edit plain, leave)
+  }
+
+  expect type_keys(edit tidy, "") == type_keys(edit plain, "")
 }

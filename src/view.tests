@@ -241,6 +241,7 @@ test "a key acts just when its screen can be seen, however the window is resized
     "a",
     "1",
     "2",
+    "s",
   ]
   for _ in 0..150 {
     session.resize([(80, 24), (81, 25), (79, 24), (80, 23), (200, 5), (0, 0)][rng.below(6)])
@@ -282,6 +283,7 @@ test "a whole term of random keys can be drawn, and reaches the report card" {
     "ny",
     "1",
     "2",
+    "s",
   ].map(key => "{key}")
   keys.extend(List.filled(12, rng.choice(keys[..10]) else panic("there are no keys")))
   while state.game.phase is not :over {
