@@ -2,7 +2,7 @@
 must only panic explicitly
 
 import extra/tui { Key }
-import ./card { Card }
+import ./card { Card, is_retraced }
 import ./notice { Notice }
 import ./order { Order }
 import ./term { Job, Move, Term }
@@ -82,6 +82,18 @@ spec fn toggled(taken: Notice?, pressed: Notice) -> Notice? {
   if taken == pressed { none } else { pressed }
 }
 
+// The row of cards `now` is the row `was`, after the job on its card at `at`.
+spec fn shows_job(now: [Card], was: [Card], job: Job, at: Int) -> Bool {
+  0 <= at < was.size and match job {
+    :retrace(line) => now.size == was.size
+      and now == was[..at] + [now[at]] + was[at + 1..]
+      and is_retraced(now[at], was[at], line)
+    :duplicate =>
+      was[at].duplicate() is some(made) and now == was[..at + 1] + [made] + was[at + 1..]
+    :bin => now == was[..at] + was[at + 1..]
+  }
+}
+
 // The question or the page that a key brings up. Any key puts away one that's already there.
 spec fn App.prompt_for(self, key: Key) -> Prompt? {
   match (@prompt, @game.phase, key) {
@@ -116,6 +128,13 @@ pub fn App.place_in_deck(self) -> Size {
 }
 
 pub fn App.press(edit self, key: Key) {
+  spec before = Snapshot {
+    game: old @game,
+    order: old @order,
+    selected: old @selected,
+    line: old @line,
+  }
+
   // A key makes its move on the selected card and line. Otherwise only undo and another term change
   // the game.
   claim match ((old self).move_for(key), old @prompt, old @game.phase, key) {
@@ -123,6 +142,7 @@ pub fn App.press(edit self, key: Key) {
     (none, none, :copying(_), :char('u')) if (old @undo_history).last() is some(earlier) =>
       identical(@game, after(earlier.game, :choose(old @game.notice)))
         and identical(@undo_history + [earlier], old @undo_history)
+    (none, none, :copying(_), :char('s')) => identical(@game, old @game)
     (none, none, :over, :char('a')) => identical(@game, Term.new((old @game.seed) +% 1))
     else => identical(@game, old @game) and identical(@undo_history, old @undo_history)
   }
@@ -132,8 +152,34 @@ pub fn App.press(edit self, key: Key) {
     if identical(@game, old @game) {
       identical(@undo_history, old @undo_history)
     } else {
-      identical(@undo_history, old @undo_history + [(old self).snapshot()])
+      identical(@undo_history, old @undo_history + [before])
     }
+  }
+
+  // A sort can be undone as a job can. If there's nothing to sort, nothing moves.
+  claim if old @prompt is none and old @game.phase is :copying(_) and key is :char('s') {
+    if before.order.is_worst_first(before.game.deck) {
+      @selected == old @selected
+        and @line == old @line
+        and identical(@undo_history, old @undo_history)
+    } else {
+      @selected == 0 and @line == 0 and identical(@undo_history, old @undo_history + [before])
+    }
+  }
+
+  // The deck never sorts itself. Only s, undo, another term, a copy and a binning change the order.
+  claim match (old @prompt, old @game.phase, key) {
+    (none, :copying(_), :char('s')) => @order == before.order.worst_first(before.game.deck)
+    (none, :copying(_), :char('u')) if (old @undo_history).last() is some(earlier) =>
+      @order == earlier.order and @selected == earlier.selected and @line == earlier.line
+    (none, :copying(_), :char('c' | 'b')) if @game.deck.size != old @game.deck.size => true
+    (none, :over, :char('a')) => @order == Order.new(10)
+    else => @order == old @order
+  }
+
+  // Sorted or not, a job is done to the selected card of those on the desk, and no other moves.
+  claim if (old self).move_for(key) is some(:work(job, _)) and not identical(@game, old @game) {
+    shows_job(@cards(), (old self).cards(), job, old @selected)
   }
 
   // Choosing a notice isn't a job. It leaves undo alone, and undo leaves it alone.
