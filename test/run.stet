@@ -38,6 +38,8 @@ fn main() {
     wait_for(terminal, edit screen, "Prep left 8")
     terminal.add("cccc".bytes)
     wait_for(terminal, edit screen, "{10 + 4 * week} cards")
+    terminal.add("s".bytes)
+    wait_for(terminal, edit screen, "You sort the deck")
     terminal.add("n".bytes)
   }
 
