@@ -21,9 +21,18 @@ It needs a terminal of at least 80 by 24. The first screen gives the rules.
 | Where | Keys |
 |-|-|
 | In class | ← → choose a card, Enter or Space plays it, n ends the lesson |
-| In the copy room | ← → choose a card, ↑ ↓ choose a line, r retraces, c copies, b bins, u undoes, 1 or 2 takes a notice, n starts next week |
+| In the copy room | ← → choose a card, ↑ ↓ choose a line, r retraces, c copies, b bins, s sorts, u undoes, 1 or 2 takes a notice, n starts next week |
 | At the report card | a starts another term |
 | In all three | ? shows the rules, i shows what the notices do, q quits |
+
+## Sorting the deck
+In the copy room, s brings the cards that still need work to the front. Blank sheets come first, and
+then the others by how many drawbacks they have, most first. Cards that tie keep their order. The first
+card is then selected, with the pen on its top line. If the deck is already in order, s just says so.
+
+Sorting is free, keeps your choice of notice, and doesn't change what you're dealt. u takes it back as
+it does a job. The order lasts until you sort again, on later visits too: a copy lands just after its
+parent, and binning closes the gap. Another term starts in the usual order.
 
 ## Staffroom notices
 Each copy room offers two notices for the coming week, and you may take one or neither. 1 or 2 takes
@@ -75,8 +84,14 @@ goes to the copy room after its week, and stars are judged against the goals as 
 - The keys that play, retrace, copy and bin act on the selected card and line, which always exist
   unless the hand is empty or the card is blank. Quitting mid-term by q, ending a lesson early and
   leaving prep unspent each ask their own question, and happen just when the next key is y.
-- Undo puts the term back just as it was before the last job, apart from the choice of notice, and
-  can't reach outside this visit to the copy room.
+- s puts blank sheets first and then the cards with the most drawbacks, keeps ties in order, and
+  selects the first card's top line. If the deck is in order, it moves nothing and adds nothing to undo.
+  It changes nothing in the term: no card, no prep, no notice and no shuffle.
+- Sorted or not, the copy room's row has each card of the deck just once. A job is done to the row's
+  selected card, a copy lands just after it, and the other cards keep their order. Apart from jobs,
+  only s, u and another term change the order, and another term starts in the usual one.
+- Undo puts the term, the order, the selection and the pen back just as they were before the last job
+  or sort, apart from the choice of notice, and can't reach outside this visit to the copy room.
 - The code that takes keys and draws the screens never looks up a card or a line that isn't there.
 
 The proofs start once a key has reached the game, and don't cover what the screen then shows. They
@@ -91,6 +106,8 @@ of notice. If one failed, it would stop that key with a panic rather than give a
   checks whole cards under each notice.
 - That a term with no notice taken is as it was before there were notices, against five recorded terms,
   and that the offers vary from term to term.
+- Which lines count as drawbacks, and that a player who sorts gets the same deals and report card,
+  over a whole term, as one who does the same jobs without sorting.
 - The numbers in the tables: the prices of jobs, the weeks' goals, the grades' percentages and how
   far the originals' inks vary. Also that a shuffle can put any card anywhere in the hand.
 - All of the drawing, which the tests read back from the screen as a player would:
@@ -121,6 +138,7 @@ Nothing checks the colors on a 16-color terminal, where they depend on its theme
 | board, lesson | Resolving a card, and playing a hand |
 | goals, term, refusal, report | The weeks, the moves and the grades |
 | notice, offers | The eight notices, and which two each week offers. Each one's rules are in the module that it changes |
+| order | The order that the copy room lays the deck out in, and sorting it |
 | app | What each key does |
 | view, paint, classroom, copy_room, report_card, help, staffroom | The screens |
 
