@@ -58,9 +58,10 @@ goes to the copy room after its week, and stars are judged against the goals as 
   line. The card that joins the deck is the one that the rules previewed, and its parent is unchanged.
 - A card that's played spends its period, and then resolves the lines that it has, and no others, from
   top to bottom. Each line starts where the one above left off, and one that's skipped does nothing.
-  The lines of a card with no drawbacks never set the class back.
-- Each lesson has three periods, and deals five cards with the rest of the deck in the pile, or as many
-  as its notice says. No card is left out, dealt twice or played twice.
+  The lines of a card with no drawbacks never set the class back. The totals that a whole card leaves
+  on the chalkboard, and that "Next twice" doubles any line but Draw 1, are only tested.
+- Each lesson has three periods and deals five cards, unless its notice says otherwise. The rest of the
+  deck is in the pile, and no card is left out, dealt twice or played twice.
 - Any card in the hand can be played while there's a period left. It's the one that leaves the hand,
   and a card is drawn for each time that a Draw 1 happens, while the pile lasts.
 - A term starts with ten cards, and never has fewer. A move only changes the deck by copying, binning
@@ -68,22 +69,23 @@ goes to the copy room after its week, and stars are judged against the goals as 
 - Retracing darkens the chosen line by one step, and changes no other.
 - A job in the copy room is done just when it's possible and there's prep for it, and is paid for
   once. A move that's refused changes nothing.
-- The board carries over between a week's lessons, less a point of noise. Friday's prep goes to the
+- The chalkboard carries over between a week's lessons, less a point of noise. Friday's prep goes to the
   copy room, and Monday starts quiet, with nothing taught and 8 prep. Wet Play's noise and a
   notice's prep are the only exceptions.
-- The offers depend only on the term's number and the week. The two differ, a term has all eight, none
-  comes two weeks running, and week 8 has neither Student Teacher nor Inspection.
+- Which two notices are offered depends only on the term's number and the week. The two differ, a term
+  offers all eight, none comes two weeks running, and week 8 has neither Student Teacher nor Inspection.
 - Each visit starts with neither notice taken. 1 or 2 takes or drops one whatever the prep, and changes
   nothing else in the term, nor what u can undo. u never changes the choice.
 - A week is played and recorded under just the notice that was taken when it started, and week 1 under
-  none. Each notice changes the lessons, lines, goals and prep by the numbers in the table above.
+  none. Each notice changes the lessons, goals and prep, and what a single line does, by the numbers in
+  the table above.
 - Moving on is never refused before the report card, and always brings it a step nearer.
-- From the copy room before a week to its Friday, only choosing a notice changes its goals. Friday's
-  board goes on the record unchanged, the stars count just the goals that were met, and each grade is
-  the best that those stars are enough for.
+- A week is judged by the goals that the copy room gave for it, which only choosing a notice changes.
+  The stars count just the goals that were met at the end of Friday, and each grade is the best that
+  those stars are enough for.
 - The keys that play, retrace, copy and bin act on the selected card and line, which always exist
   unless the hand is empty or the card is blank. Quitting mid-term by q, ending a lesson early and
-  leaving prep unspent each ask their own question, and happen just when the next key is y.
+  leaving prep unspent each ask first, and happen just when the next key is y.
 - s puts blank sheets first and then the cards with the most drawbacks, keeps ties in order, and
   selects the first card's top line. If the deck is in order, it moves nothing and adds nothing to undo.
   It changes nothing in the term: no card, no prep, no notice and no shuffle.
@@ -92,18 +94,19 @@ goes to the copy room after its week, and stars are judged against the goals as 
   only s, u and another term change the order, and another term starts in the usual one.
 - Undo puts the term, the order, the selection and the pen back just as they were before the last job
   or sort, apart from the choice of notice, and can't reach outside this visit to the copy room.
-- The code that takes keys and draws the screens never looks up a card or a line that isn't there.
 
-The proofs start once a key has reached the game, and don't cover what the screen then shows. They
-cover only the calls that return, and it isn't proved that the terminal library never crashes.
+The proofs start once a key has reached the game, and don't cover what the screen then shows. Nor do
+they show that the game never crashes or hangs. The code for the keys and the screens is proved never to
+look up a card or a line that isn't there, but that leaves out the rules that it calls, such as doing a
+job or marking the report card, and the terminal library.
 
 ## What's checked as it runs
 That no tally overflows, that there's always a notice left to offer, and that undo can keep the choice
 of notice. If one failed, it would stop that key with a panic rather than give a wrong answer.
 
 ## What's only tested
-- How much Hush and the Period and Prep lines do, and that a line changes no other tally. A plain model
-  checks whole cards under each notice.
+- The totals that a whole card leaves, doubled lines and all, how much Hush and the Period and Prep lines
+  do, and that a line changes no other tally. A plain model checks whole cards under each notice.
 - That a term with no notice taken is as it was before there were notices, against five recorded terms,
   and that the offers vary from term to term.
 - Which lines count as drawbacks, and that a player who sorts gets the same deals and report card,
