@@ -3,7 +3,8 @@ import sockets { FakeSignals }
 import system { FakeEnv, FakeLog, FakeStdin, FakeStdout }
 import unix { FakeTerminal }
 import extra/tui
-import ./player { to_copy_room }
+import ./contrast { Monitor }
+import ./player { right, to_copy_room }
 
 with Env = FakeEnv.new(),
   Log = FakeLog.new(),
@@ -11,6 +12,9 @@ with Env = FakeEnv.new(),
   Stdin = FakeStdin { input: [], stays_open: true },
   Stdout, Console = FakeStdout.new(),
   Terminal = FakeTerminal.new()
+
+const end_frame = "\x1b[?2026l"
+const leave_screen = "\x1b[?1049l"
 
 test "q quits, and the terminal is put back" {
   // If the q were lost, the program would rightly keep running.
@@ -66,20 +70,28 @@ test "without --seed, each run has a term of its own" {
   expect term_number() != term_number()
 }
 
-// Runs the game with each of `keys` typed a second apart, and returns the screen that they leave.
-fn screen_after(keys: [Str]) -> Text {
+// Runs the game with each of `keys` typed a second apart and then Ctrl-C, and returns every screen
+// that it draws, in the colors that it sends.
+fn screens_of(seed: u64, keys: [Text]) -> List<tui.Frame> {
   Stdout.out.clear()
-  Env.arguments = ["--seed", "1"]
+  Env.arguments = ["--seed", "{seed}"]
   for at, key in keys { Stdin.after(1s * (at + 1), key) }
   Stdin.after(1s * (keys.size + 1), "\x03")
   expect main() == 130
 
-  // The last frame is the one from just before the terminal is put back.
   output = Stdout.out.utf8_lossy()
-  (drawn, some(_)) = output.cut_text("\x1b[?1049l") else panic("the terminal wasn't put back")
+  (drawn, some(_)) = output.cut_text(leave_screen) else panic("the terminal wasn't put back")
   var pane = tui.Pane.new(80, 24, 0)
-  _ = pane.push(drawn.bytes)
-  pane.frame(0).text()
+  drawn.split_text(end_frame).map(frame => {
+    _ = pane.push("{frame}{end_frame}".bytes)
+    pane.frame(0)
+  })
+}
+
+// Returns the screen that the keys leave in term 1.
+fn screen_after(keys: [Text]) -> Text {
+  screens = screens_of(1, keys)
+  screens[screens.size - 1].text()
 }
 
 test "Alt-Enter on the rules screen plays no card" {
@@ -95,4 +107,34 @@ test "a key that's pressed with Alt or Ctrl does nothing, on any screen" {
   arrows: List<Text> = ["\x1b[1;3B", "\x1b[1;3C", "\x1b[1;5B", "\x1b[1;5C"]
   before = screen_after([to_screen])
   for chord in with_alt + with_ctrl + arrows { expect screen_after([to_screen, chord]) == before }
+}
+
+test "term 7 can be read on the console and on xterm, from its rules to its report card" {
+  run_as_written()
+  (name, monitor) = each(("linux", Monitor.console), ("xterm", Monitor.xterm))
+  Env.vars["TERM"] = name
+  var keys: List<Text> = [" ", "?", "x", "i", "x", "q", "n"]
+  keys.extend(List.filled(5, "{right}"))
+  for _ in 0..31 { keys.extend(["n", "y"]) }
+  screens = screens_of(7, keys)
+  for screen in screens { expect monitor.washed_out(screen) == [] }
+
+  // The double border marks the selected card, and the arrows the pen, whatever the colors.
+  seen = screens.map(screen => screen.text()).join("\n")
+  for text in [
+    "How to play",
+    "Staffroom notices",
+    "Walk out?",
+    "End the lesson early?",
+    "Start next week",
+    "REPORT CARD",
+    "To teach by Friday",
+    "0/5     +5",
+    "2▂ Science +5",
+    "4▆ Science +2",
+    "╔Volcano Model",
+    ">3▄ Reading +3 <",
+  ] {
+    expect seen.contains(text)
+  }
 }
