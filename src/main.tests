@@ -1,10 +1,11 @@
 // These tests run the real main on a fake terminal. Time is simulated, so waiting takes no time.
+import random { Rng }
 import sockets { FakeSignals }
 import system { FakeEnv, FakeLog, FakeStdin, FakeStdout }
 import unix { FakeTerminal }
 import extra/tui
 import ./contrast { Monitor }
-import ./player { right, to_copy_room }
+import ./player { down, left, right, to_copy_room, type_keys }
 
 with Env = FakeEnv.new(),
   Log = FakeLog.new(),
@@ -109,15 +110,29 @@ test "a key that's pressed with Alt or Ctrl does nothing, on any screen" {
   for chord in with_alt + with_ctrl + arrows { expect screen_after([to_screen, chord]) == before }
 }
 
+table Setup            | term: Str        | colorterm: Str | monitor: Monitor {
+  console              | "linux"          | ""             | :console
+  console_16           | "linux-16color"  | ""             | :console
+  console_with_profile | "linux"          | "truecolor"    | :console
+  xterm                | "xterm"          | ""             | :xterm
+  xterm_256            | "xterm-256color" | ""             | :xterm
+  true_color           | "xterm-256color" | "truecolor"    | :xterm
+}
+
+fn Setup.apply(self) {
+  Env.vars["TERM"] = @term
+  Env.vars["COLORTERM"] = @colorterm
+}
+
 test "term 7 can be read on the console and on xterm, from its rules to its report card" {
   run_as_written()
-  (name, monitor) = each(("linux", Monitor.console), ("xterm", Monitor.xterm))
-  Env.vars["TERM"] = name
+  setup = each(Setup.console, Setup.xterm)
+  setup.apply()
   var keys: List<Text> = [" ", "?", "x", "i", "x", "q", "n"]
   keys.extend(List.filled(5, "{right}"))
   for _ in 0..31 { keys.extend(["n", "y"]) }
   screens = screens_of(7, keys)
-  for screen in screens { expect monitor.washed_out(screen) == [] }
+  for screen in screens { expect setup.monitor.washed_out(screen) == [] }
 
   // The double border marks the selected card, and the arrows the pen, whatever the colors.
   seen = screens.map(screen => screen.text()).join("\n")
@@ -137,4 +152,56 @@ test "term 7 can be read on the console and on xterm, from its rules to its repo
   ] {
     expect seen.contains(text)
   }
+}
+
+// Random keys that take a term from the rules to its report card, without quitting.
+fn keys_for_term(seed: u64, edit rng: Rng) -> List<Text> {
+  moves: List<List<Text>> = [
+    [left],
+    [right],
+    [down],
+    ["\r"],
+    ["\r", "\r"],
+    ["r", "r"],
+    ["c"],
+    ["c", right, "c", right],
+    ["b"],
+    ["s"],
+    ["u"],
+    ["1"],
+    ["2"],
+    ["?", "x"],
+    ["i", "x"],
+    ["q", "n"],
+    ["n", "y"],
+    ["n", "y"],
+  ]
+  var state = App.new(seed), keys: List<Text> = [" "]
+  while state.game.phase is not :over {
+    move = moves[rng.below(moves.size)]
+    _ = type_keys(edit state, move.join(""))
+    keys.extend(move)
+  }
+
+  keys
+}
+
+test "every screen of a term of random keys can be read, on each kind of terminal" {
+  run_as_written()
+  setup = each(Setup.all)
+  setup.apply()
+  var rng = random.new(each(0..2) + 2 * u64(Int(setup)))
+  seed = rng.next()
+  screens = screens_of(seed, keys_for_term(seed, edit rng))
+  for screen in screens { expect setup.monitor.washed_out(screen) == [] }
+  expect screens[screens.size - 1].text().contains("REPORT CARD")
+}
+
+test "a window that's too small says so readably, on each kind of terminal" {
+  run_as_written()
+  setup = each(Setup.all)
+  setup.apply()
+  Terminal.columns = 60
+  screen = screens_of(7, [])[0]
+  expect screen.text().contains("Please make the window") and setup.monitor.washed_out(screen) == []
 }

@@ -1,6 +1,5 @@
-import colors
 import random
-import extra/tui { Color }
+import ./contrast { Monitor }
 import ./player { down, left, read_card, right, take_turn, text_at, to_copy_room, type_keys, up }
 
 fn screen_after(keys: Str) -> Text {
@@ -308,32 +307,10 @@ test "Esc by itself closes the rules, and answers no" {
   expect type_keys(edit state, "\x1b") == screen_after("")
 }
 
-// How much light one of a terminal's 256 colors gives, from 0 to 1. The first 16 vary by terminal.
-fn luminance(color: Color) -> F64 {
-  :numbered(number) = color else panic("{color} depends on the terminal")
-  if number < 16 { panic("{color} depends on the terminal") }
-  if number >= 232 { return light(8 + 10 * (Int(number) - 232)) }
-  levels = [0, 95, 135, 175, 215, 255]
-  at = Int(number) - 16
-  0.2126 * light(levels[at / 36])
-    + 0.7152 * light(levels[at / 6 % 6])
-    + 0.0722 * light(levels[at % 6])
-}
-
-fn light(level: Int) -> F64 { colors.srgb_to_linear(F64(level) / 255.0) }
-
-// Uses WCAG's contrast ratio. The faintest ink is meant to look faded, so it's allowed a little
-// less.
 fn expect_readable(state: App) {
   var frame = Frame.new((80, 24))
   draw(edit frame, state)
-  for row in frame.runs() {
-    for run in row {
-      if not run.text.bytes.any(byte => byte.is_letter() or byte.is_digit()) { continue }
-      (ink, ground) = (luminance(run.style.color) + 0.05, luminance(run.style.background) + 0.05)
-      expect max(ink / ground, ground / ink) >= if run.text.starts_with("1▁") { 2.5 } else { 3.0 }
-    }
-  }
+  expect Monitor.xterm.washed_out(frame) == []
 }
 
 test "every word and number stands out from its background, over a whole term" {
