@@ -46,6 +46,7 @@ These are the rules of a week with no notice. README.md says what each notice ch
 - Quitting mid-term, ending a lesson early and leaving prep unspent each need a y. Ctrl-C quits at once.
 - A game key that's pressed with Alt or Ctrl does nothing, even where any key would do.
 - While the window is under 80 by 24 the game is hidden and takes no keys, though Ctrl-C still quits.
+- Any TERM that starts with "linux" counts as the Linux console, and gets no color whatever COLORTERM says.
 - A term isn't saved. "Another term" is the one with the next number.
 
 ## Notices

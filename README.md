@@ -25,6 +25,15 @@ It needs a terminal of at least 80 by 24. The first screen gives the rules.
 | At the report card | a starts another term |
 | In all three | ? shows the rules, i shows what the notices do, q quits |
 
+## Colors
+The game looks best in 256 colors or more. In 16, as with TERM=xterm, the chalkboard is black, and the
+Linux console gets no color at all. Nothing is told by color alone: the selected card has a double
+border, and the pen is the > and < around a line.
+
+In xterm's and the console's usual palettes, every letter, digit and × has a contrast of at least 3 to 1,
+or 2.5 for a line in ink 1. The game can't know any other 16-color theme, and may be hard to read in
+one. If so, set NO_COLOR to turn color off, as in `NO_COLOR=1 tmp/main`.
+
 ## Sorting the deck
 In the copy room, s brings the cards that still need work to the front. Blank sheets come first, and
 then the others by how many drawbacks they have, most first. Cards that tie keep their order. The first
@@ -123,8 +132,9 @@ of notice. If one failed, it would stop that key with a panic rather than give a
     lists each week's notice.
   - The forecast says which lines are doubled or skipped, on every card that can be bred, and the
     rules screen agrees with a term that's played.
-  - Each effect and each notice has its own explanation, and words stand out from their background in
-    256 colors.
+  - Each effect and each notice has its own explanation.
+- The contrast of each screen over random terms, on models of the Linux console and of xterm in 16, 256
+  and full color, and that NO_COLOR turns color off.
 - Which keys reach the game: none while the window is too small, and none with Alt or Ctrl.
 - Where the selection goes after an arrow key or a move, which card is the best worksheet, the
   command line, and that whole terms of random keys don't crash.
@@ -132,7 +142,7 @@ of notice. If one failed, it would stop that key with a panic rather than give a
   breeds cards while looking a single copy ahead usually gets a B. Neither takes notices, so nothing
   checks their balance.
 
-Nothing checks the colors on a 16-color terminal, where they depend on its theme.
+Nothing checks the colors in other 16-color themes.
 
 ## The code
 | In src/ | What it has |

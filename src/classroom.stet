@@ -1,6 +1,7 @@
 // The screen on which hands are played: the chalkboard, the hand, and what a card would do.
 must only panic explicitly
 
+import colors { ColorSupport }
 import extra/tui { Frame, Style }
 import ./app { App }
 import ./board { Board, BySubject, Step }
@@ -11,20 +12,29 @@ import ./lesson { Day, Lesson }
 import ./notice { Notice }
 import ./paint
 
-const chalk = Style { color: :numbered(255), background: :numbered(22) }
-const yellow_chalk = Style { ..chalk, color: :numbered(227), bold: true }
-const setback = Style { ..chalk, background: :numbered(124), bold: true }
+const setback = Style { color: :numbered(255), background: :numbered(124), bold: true }
 const forecast_row = 16
 
-pub fn draw(edit frame: Frame, state: App, day: Day, current: Lesson) {
+// The only green among 16 colors is too light for chalk, so there the board is black.
+fn white_chalk(palette: ColorSupport) -> Style {
+  Style {
+    color: :numbered(255),
+    background: if palette is :ansi16 { :black } else { :numbered(22) },
+  }
+}
+
+fn yellow(chalk: Style) -> Style { Style { ..chalk, color: :numbered(227), bold: true } }
+
+pub fn draw(edit frame: Frame, state: App, day: Day, current: Lesson, palette: ColorSupport) {
   proved require state.game.phase is :teaching(..)
   proved require current.hand.is_empty() or state.selected < current.hand.size
 
+  chalk = white_chalk(palette)
   week = state.game.weeks.size + 1
   paint.header(edit frame, "Week {week} of {weeks_in_term} · {day.title} · ★ {state.game.stars()}")
   if current.is_over() {
-    chalkboard(edit frame, state.game.goal(), current.board, current.board)
-    chalk_notice(edit frame, current.board.notice, changes_card: false)
+    chalkboard(edit frame, chalk, state.game.goal(), current.board, current.board)
+    chalk_notice(edit frame, chalk, current.board.notice, changes_card: false)
     paint.card_row(edit frame, 8, current.hand, state.selected)
     reason = if current.board.periods == 0 { "The bell rings!" } else { "Your hand is empty." }
     frame.put(2, forecast_row + 1, reason, paint.accent)
@@ -35,8 +45,8 @@ pub fn draw(edit frame: Frame, state: App, day: Day, current: Lesson) {
 
   chosen = current.hand[state.selected]
   opening = current.opening_board()
-  chalkboard(edit frame, state.game.goal(), current.board, opening.after_card(chosen.lines))
-  chalk_notice(edit frame, opening.notice, is_changed_by_notice(chosen, opening))
+  chalkboard(edit frame, chalk, state.game.goal(), current.board, opening.after_card(chosen.lines))
+  chalk_notice(edit frame, chalk, opening.notice, is_changed_by_notice(chosen, opening))
   paint.card_row(edit frame, 8, current.hand, state.selected)
   forecast(edit frame, chosen.title, board.resolve(chosen.lines, opening))
   paint.key_help(edit frame, [
@@ -58,29 +68,29 @@ fn next_stage(day: Day, week: Int, notice: Notice?) -> Text {
 }
 
 // `then` is the board as the selected card would leave it.
-fn chalkboard(edit frame: Frame, goal: BySubject, now: Board, then: Board) {
+fn chalkboard(edit frame: Frame, chalk: Style, goal: BySubject, now: Board, then: Board) {
   paint.fill(edit frame, 0, 2, paint.page_columns, 5, chalk)
   frame.put(2, 2, "To teach by Friday", Style { ..chalk, underline: true })
   week = Week { goal, taught: now.taught }
   for at, subject in Subject.all {
     row = 3 + at
     frame.put(2, row, subject.title, chalk)
-    bar(edit frame, row, goal[at], now.taught[at], then.taught[at])
+    bar(edit frame, chalk, row, goal[at], now.taught[at], then.taught[at])
     frame.put(35, row, "{"{now.taught[at]}".pad_start(2)}/{goal[at]}", chalk)
-    if week.has_star(subject) { frame.put(42, row, "★", yellow_chalk) }
-    change(edit frame, 44, row, then.taught[at] - now.taught[at], is_more_better: true)
+    if week.has_star(subject) { frame.put(42, row, "★", yellow(chalk)) }
+    change(edit frame, chalk, 44, row, then.taught[at] - now.taught[at], is_more_better: true)
   }
 
   frame.put(56, 3, "Periods left {now.periods}", chalk)
-  change(edit frame, 73, 3, then.periods - now.periods, is_more_better: true)
+  change(edit frame, chalk, 73, 3, then.periods - now.periods, is_more_better: true)
   frame.put(56, 4, "Noise        {now.noise}", if now.noise > 0 { setback } else { chalk })
-  change(edit frame, 73, 4, then.noise - now.noise, is_more_better: false)
+  change(edit frame, chalk, 73, 4, then.noise - now.noise, is_more_better: false)
   frame.put(56, 5, "Prep         {now.prep}", chalk)
-  change(edit frame, 73, 5, then.prep - now.prep, is_more_better: true)
+  change(edit frame, chalk, 73, 5, then.prep - now.prep, is_more_better: true)
   frame.put(0, 6, "▄".repeat(paint.page_columns), Style { ..chalk, color: :numbered(137) })
 }
 
-fn chalk_notice(edit frame: Frame, notice: Notice?, changes_card: Bool) {
+fn chalk_notice(edit frame: Frame, chalk: Style, notice: Notice?, changes_card: Bool) {
   taken = notice else return
   frame.put(28, 2, "Notice: {taken.title}", Style { ..chalk, bold: true })
   if changes_card { frame.append(", which changes this card", chalk) }
@@ -92,11 +102,11 @@ fn is_changed_by_notice(sheet: Card, opening: Board) -> Bool {
 }
 
 // A bar has a cell for each point of its goal. What the card would add or wipe out is shaded.
-fn bar(edit frame: Frame, row: Int, goal: Size, now: Size, then: Size) {
+fn bar(edit frame: Frame, chalk: Style, row: Int, goal: Size, now: Size, then: Size) {
   for point in 0..goal {
     (mark, style) = match (point < now, point < then) {
       (true, true) => ("█", chalk)
-      (false, true) => ("▒", yellow_chalk)
+      (false, true) => ("▒", yellow(chalk))
       (true, false) => ("▒", setback)
       (false, false) => ("·", chalk)
     }
@@ -105,9 +115,9 @@ fn bar(edit frame: Frame, row: Int, goal: Size, now: Size, then: Size) {
   }
 }
 
-fn change(edit frame: Frame, column: Int, row: Int, by: Int, is_more_better: Bool) {
+fn change(edit frame: Frame, chalk: Style, column: Int, row: Int, by: Int, is_more_better: Bool) {
   if by == 0 { return }
-  style = if (by > 0) == is_more_better { yellow_chalk } else { setback }
+  style = if (by > 0) == is_more_better { yellow(chalk) } else { setback }
   frame.put(column, row, signed(by), style)
 }
 

@@ -28,7 +28,12 @@ test "the forecast goes down the card line by line" {
 test "the chalkboard shows each goal, and what the card would do to it" {
   var frame = Frame.new((80, 24))
   now = Board { taught: [4, 2, 3], periods: 2, prep: 6 }
-  chalkboard(edit frame, [4, 6, 8], now, Board { taught: [4, 5, 1], noise: 1, prep: 6 })
+  chalkboard(edit frame, white_chalk(:ansi256), [4, 6, 8], now, Board {
+    taught: [4, 5, 1],
+    noise: 1,
+    prep: 6,
+  })
+
   expect frame.text().lines()[3..6].map(line => line.words().list().join(" ")) == [
     "Reading ████ 4/4 ★ Periods left 2 -2",
     "Sums ██▒▒▒· 2/6 +3 Noise 0 +1",
@@ -39,9 +44,14 @@ test "the chalkboard shows each goal, and what the card would do to it" {
 test "the chalkboard picks out gains in yellow, and losses in red" {
   var frame = Frame.new((80, 24))
   now = Board { taught: [4, 2, 3], periods: 2, prep: 6 }
-  chalkboard(edit frame, [4, 6, 8], now, Board { taught: [4, 5, 1], noise: 1, prep: 7 })
+  chalkboard(edit frame, white_chalk(:ansi256), [4, 6, 8], now, Board {
+    taught: [4, 5, 1],
+    noise: 1,
+    prep: 7,
+  })
+
   runs = frame.runs().flat_map(row => row.map(run => run))
-  gains = runs.filter(run => run.style == yellow_chalk).map(run => run.text)
+  gains = runs.filter(run => run.style == yellow(white_chalk(:ansi256))).map(run => run.text)
   losses = runs.filter(run => run.style == setback).map(run => run.text)
   expect gains == ["★", "▒▒▒", "+3", "+1"]
   expect losses == ["-2", "+1", "▒▒", "-2"]
@@ -116,7 +126,13 @@ test "the forecast says that Parents' Evening stops the noise" {
 // The top row of the chalkboard, with one card in the hand.
 fn chalked_for(sheet: Card, notice: Notice?) -> Text {
   var rng = random.new(1), frame = Frame.new((80, 24))
-  draw(edit frame, App.new(1), :monday, Lesson.new([sheet], Board { notice }, :monday, edit rng))
+  draw(
+    edit frame,
+    App.new(1),
+    :monday,
+    Lesson.new([sheet], Board { notice }, :monday, edit rng),
+    :ansi256,
+  )
   text_at(frame.text(), 20, 2, 60)
 }
 
@@ -284,7 +300,7 @@ test "a lesson that's over says why, and where Enter leads" {
   var rng = random.new(1), frame = Frame.new((80, 24))
   var emptied = Lesson.new([sheet], Board {}, :monday, edit rng)
   emptied.play(0)
-  draw(edit frame, App.new(1), :monday, emptied)
+  draw(edit frame, App.new(1), :monday, emptied, :ansi256)
   expect frame.text().contains("Your hand is empty.")
     and frame.text().contains("Enter on to Wednesday")
   expect [

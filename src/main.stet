@@ -2,6 +2,7 @@
 //
 // Fading Purple Copies, a deck-building solitaire for the terminal.
 import cli
+import colors { ColorSupport }
 import io
 import screen_io { ScreenIo }
 import terminal
@@ -22,12 +23,19 @@ const random_seeds = 1_000_000
 // How long the program has to finish after a signal such as SIGTERM.
 const time_to_stop = 5s
 
+// The Linux console shows white paper as gray and bold ink as pale, so it gets no color.
+fn choose_palette() -> ColorSupport {
+  is_console = Env.get("TERM") is some(name) and name.starts_with("linux")
+  if is_console { :no_color } else { terminal.palette(:output) }
+}
+
 // Takes over the terminal, runs the view until it ends, and then puts the terminal back.
 fn run_on_screen(edit app: App) -> ui.Ending {
   (ending, received) = terminal.full_screen(time_to_stop, screen => with ScreenIo = screen.io() {
-    options = ui.Options { uses_mouse: false }
+    palette = choose_palette()
+    options = ui.Options { uses_mouse: false, palette }
     ui.run(edit app, options, (edit draft, edit provider) => with ui.View = edit provider {
-      view.show(edit draft)
+      view.show(edit draft, palette)
     })
   })
 

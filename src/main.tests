@@ -205,3 +205,26 @@ test "a window that's too small says so readably, on each kind of terminal" {
   screen = screens_of(7, [])[0]
   expect screen.text().contains("Please make the window") and setup.monitor.washed_out(screen) == []
 }
+
+fn styles_on_first_monday() -> List<tui.Style> {
+  screens = screens_of(7, [" "])
+  screens[screens.size - 1].runs().flat_map(row => row.map(run => run.style))
+}
+
+test "in 256 colors the chalkboard is green and the cards are purple on white" {
+  run_as_written()
+  Setup.xterm_256.apply()
+  styles = styles_on_first_monday()
+  expect styles.has(tui.Style { color: :numbered(255), background: :numbered(22) })
+  expect styles.has(tui.Style { color: :numbered(134), background: :numbered(231) })
+}
+
+test "NO_COLOR turns color off, and otherwise only the console goes without" {
+  run_as_written()
+  setup = each(Setup.all)
+  setup.apply()
+  is_turned_off = each(false, true)
+  if is_turned_off { Env.vars["NO_COLOR"] = "1" }
+  expect styles_on_first_monday().all(style => style.color is :usual and style.background is :usual)
+    == (is_turned_off or setup.monitor is :console)
+}

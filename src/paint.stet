@@ -1,5 +1,5 @@
 // The colors, and the drawing that the screens share. Nothing is told by color alone, and the
-// colors are ones that stay readable when a terminal rounds them to its 16.
+// colors are ones that stay readable when they're rounded to xterm's 16.
 must only panic explicitly
 
 import extra/tui { Color, Frame, Run, Style }

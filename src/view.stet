@@ -1,6 +1,7 @@
 // Passes keys to the app, and draws its screen in the middle of the terminal.
 must only panic explicitly
 
+import colors { ColorSupport }
 import extra/term_ui as ui
 import extra/tui { Frame, Style }
 import ./app { App }
@@ -13,12 +14,12 @@ import ./staffroom
 
 const quarter_turn = 80ms
 
-pub fn show(edit state: App) {
+pub fn show(edit state: App, palette: ColorSupport = :ansi256) {
   ui.with_size((columns, rows) => {
     // A play can't be undone, so the game takes no keys while it's out of sight.
     if fits_page(columns, rows) { take_keys(edit state) }
     if state.crank > 0 and ui.every("crank", quarter_turn) { state.crank -= 1 }
-    ui.canvas((edit frame) => draw(edit frame, state))
+    ui.canvas((edit frame) => draw(edit frame, state, palette))
   })
 }
 
@@ -33,7 +34,7 @@ fn take_keys(edit state: App) {
   })
 }
 
-fn draw(edit frame: Frame, state: App) {
+fn draw(edit frame: Frame, state: App, palette: ColorSupport) {
   paint.fill(edit frame, 0, 0, frame.columns, frame.rows, paint.plain)
   if not fits_page(frame.columns, frame.rows) {
     frame.put(0, 0, "Please make the window", paint.plain)
@@ -47,15 +48,15 @@ fn draw(edit frame: Frame, state: App) {
   match state.prompt {
     some(:help) => help.draw(edit page)
     some(:notices) => staffroom.draw(edit page, state.game)
-    else => draw_game(edit page, state)
+    else => draw_game(edit page, state, palette)
   }
 
   frame.put_frame((frame.columns - page_columns) / 2, (frame.rows - page_rows) / 2, page)
 }
 
-fn draw_game(edit page: Frame, state: App) {
+fn draw_game(edit page: Frame, state: App, palette: ColorSupport) {
   match state.game.phase {
-    :teaching(day, current) => classroom.draw(edit page, state, day, current)
+    :teaching(day, current) => classroom.draw(edit page, state, day, current, palette)
     :copying(prep) => copy_room.draw(edit page, state, prep)
     :over => report_card.draw(edit page, state.game)
   }

@@ -309,7 +309,7 @@ test "Esc by itself closes the rules, and answers no" {
 
 fn expect_readable(state: App) {
   var frame = Frame.new((80, 24))
-  draw(edit frame, state)
+  draw(edit frame, state, :ansi256)
   expect Monitor.xterm.washed_out(frame) == []
 }
 
