@@ -73,9 +73,9 @@ test "without --seed, each run has a term of its own" {
 
 // Runs the game with each of `keys` typed a second apart and then Ctrl-C, and returns every screen
 // that it draws, in the colors that it sends.
-fn screens_of(seed: u64, keys: [Text]) -> List<tui.Frame> {
+fn screens_of(seed: u64?, keys: [Text]) -> List<tui.Frame> {
   Stdout.out.clear()
-  Env.arguments = ["--seed", "{seed}"]
+  Env.arguments = if seed is some(number) { ["--seed", "{number}"] } else { [] }
   for at, key in keys { Stdin.after(1s * (at + 1), key) }
   Stdin.after(1s * (keys.size + 1), "\x03")
   expect main() == 130
@@ -227,4 +227,59 @@ test "NO_COLOR turns color off, and otherwise only the console goes without" {
   if is_turned_off { Env.vars["NO_COLOR"] = "1" }
   expect styles_on_first_monday().all(style => style.color is :usual and style.background is :usual)
     == (is_turned_off or setup.monitor is :console)
+}
+
+// All that was printed once the terminal had been put back.
+fn left_on_terminal() -> Text {
+  output = Stdout.out.utf8_lossy()
+  (_, some(printed)) = output.cut_text(leave_screen) else panic("the terminal wasn't put back")
+  expect Terminal.mode is :normal
+  printed
+}
+
+// Types the keys in one burst, and returns the exit status and what's left on the terminal.
+fn leave_by(keys: Str) -> (u8, Text) {
+  Stdout.out.clear()
+  Stdin.after(1s, keys)
+  status = main()
+  (status, left_on_terminal())
+}
+
+fn line_for(seed: u64) -> Text {
+  "That was term no. {seed}. Start it again with --seed {seed}.\n"
+}
+
+fn number_in(line: Str) -> u64 {
+  line.trim_prefix("That was term no. ").cut('.').0.to_u64() else panic("no number was printed")
+}
+
+test "Ctrl-C in the copy room leaves a number that starts the same term" {
+  run_as_written()
+  keys: List<Text> = [" ", to_copy_room]
+  first_time = screens_of(none, keys)
+  printed = left_on_terminal()
+  expect printed == line_for(number_in(printed))
+  expect screens_of(number_in(printed), keys).map(it => it.text())
+    == first_time.map(it => it.text())
+}
+
+test "after another term, the line has that term's number" {
+  run_as_written()
+  Env.arguments = ["--seed", "7"]
+  expect leave_by(" qn{"ny".repeat(31)}aqy")
+    == (0, "That was term no. 8. Start it again with --seed 8.\n")
+}
+
+test "q at the report card prints the line without asking" {
+  run_as_written()
+  Env.arguments = ["--seed", "7"]
+  expect leave_by(" {"ny".repeat(31)}q") == (0, line_for(7))
+}
+
+test "the line has all of the largest number, even in a window that's too small" {
+  run_as_written()
+  Env.arguments = ["--seed", "18446744073709551615"]
+  Terminal.columns = 60
+  Terminal.rows = 20
+  expect leave_by("\x03") == (130, line_for(u64.max_value()))
 }
