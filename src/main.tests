@@ -2,7 +2,7 @@
 import random { Rng }
 import sockets { FakeSignals }
 import system { FakeEnv, FakeLog, FakeStdin, FakeStdout }
-import unix { FakeTerminal }
+import unix { FakeTerminal, SignalKind }
 import extra/tui
 import ./contrast { Monitor }
 import ./player { down, left, right, to_copy_room, type_keys }
@@ -42,12 +42,13 @@ test "the terminal is put back after SIGTERM" {
 test "it says so if there's no terminal" {
   Terminal.attached = false
   expect main() == 1 and Log.lines.any(line => line.contains("can't use the terminal"))
+  expect Stdout.out.is_empty()
 }
 
 test "--seed chooses the term, and anything but a number is refused" {
   run_as_written()
   Env.arguments = ["--seed", "-1"]
-  expect main() == 2
+  expect main() == 2 and Stdout.out.is_empty()
 
   Env.arguments = ["--seed", "18446744073709551615"]
   Stdin.after(1s, " {"ny".repeat(31)}")
@@ -282,4 +283,46 @@ test "the line has all of the largest number, even in a window that's too small"
   Terminal.columns = 60
   Terminal.rows = 20
   expect leave_by("\x03") == (130, line_for(u64.max_value()))
+}
+
+test "however and wherever I leave, the one line that's left has the term that I was in" {
+  run_as_written()
+  var rng = random.new(each(0..40))
+  seed = [rng.next(), 0, u64.max_value()][rng.below(3)]
+  var state = App.new(seed), typed = " "
+  for _ in 0..rng.below(4) {
+    keys = "{"ny".repeat(31)}{["", "a"][rng.below(2)]}"
+    _ = type_keys(edit state, keys)
+    typed.add(keys)
+  }
+
+  moves = ["\r", "ny", to_copy_room, "c", "u", "?", "i", "n", "q", "qy", "a"]
+  for _ in 0..rng.below(8) {
+    if state.has_quit { break }
+    keys = moves[rng.below(moves.size)]
+    _ = type_keys(edit state, keys)
+    typed.add(keys)
+  }
+
+  // Keys that are typed ahead mustn't start another term on the way out.
+  typed.add("{if state.has_quit { "" } else { "\x03" }}x{"ny".repeat(31)}a")
+  Env.arguments = ["--seed", "{seed}"]
+  expect leave_by(typed) == (if state.has_quit { 0 } else { 130 }, line_for(state.game.seed))
+}
+
+test "nothing is printed after a signal from outside" {
+  run_as_written()
+  signal: SignalKind = each(:term, :int, :hup, :quit)
+  Signals.after(1s, signal)
+  _ = main()
+  expect Signals.exit_signal == signal and left_on_terminal() == ""
+}
+
+test "nothing is printed on suspending the game" {
+  run_as_written()
+  Stdin.after(1s, "\x1a")
+  Stdin.after(2s, "\x03")
+  expect main() == 130
+  output = Stdout.out.utf8_lossy()
+  expect output.count("That was term") == 1 and output.ends_with(".\n")
 }
