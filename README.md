@@ -25,6 +25,11 @@ It needs a terminal of at least 80 by 24. The first screen gives the rules.
 | At the report card | a starts another term |
 | In all three | ? shows the rules, i shows what the notices do, q quits |
 
+When you leave by q or Ctrl-C, the game prints the number of the term that you were in. The term
+isn't saved, so that starts it from the beginning.
+
+    That was term no. 7. Start it again with --seed 7.
+
 ## Colors
 The game looks best in 256 colors or more. In 16, as with TERM=xterm, the chalkboard is black, and the
 Linux console gets no color at all. Nothing is told by color alone: the selected card has a double
@@ -135,6 +140,7 @@ of notice. If one failed, it would stop that key with a panic rather than give a
   - Each effect and each notice has its own explanation.
 - The contrast of each screen over random terms, on models of the Linux console and of xterm in 16, 256
   and full color, and that NO_COLOR turns color off.
+- That leaving by q or Ctrl-C prints a number that starts the same term, and that a signal prints none.
 - Which keys reach the game: none while the window is too small, and none with Alt or Ctrl.
 - Where the selection goes after an arrow key or a move, which card is the best worksheet, the
   command line, and that whole terms of random keys don't crash.

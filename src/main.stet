@@ -30,6 +30,7 @@ fn choose_palette() -> ColorSupport {
 }
 
 // Takes over the terminal, runs the view until it ends, and then puts the terminal back.
+// A player who leaves is then told the term's number.
 fn run_on_screen(edit app: App) -> ui.Ending {
   (ending, received) = terminal.full_screen(time_to_stop, screen => with ScreenIo = screen.io() {
     palette = choose_palette()
@@ -40,8 +41,19 @@ fn run_on_screen(edit app: App) -> ui.Ending {
   })
 
   // If a signal stopped the program, it exits by that signal once main has returned.
-  if received is some(signal) { Signals.exit_with_signal(signal) }
+  if received is some(signal) {
+    Signals.exit_with_signal(signal)
+  } else {
+    say_goodbye(app.game.seed)
+  }
+
   ending
+}
+
+fn say_goodbye(seed: u64) {
+  // If the terminal has gone there's nobody to tell, and the exit status still says how the game
+  // ended.
+  io.write_stdout("That was term no. {seed}. Start it again with --seed {seed}.\n") catch _ {}
 }
 
 fn main() -> u8 {

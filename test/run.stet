@@ -44,7 +44,13 @@ fn main() {
   }
 
   wait_for(terminal, edit screen, "28 of 38 cards")
+  report = screen.frame(0).text()
+  (_, some(rest)) = report.cut_text("Term no. ") else panic("the report card has no number")
+  number = rest.cut(' ').0
   terminal.add("q".bytes)
+  line = "That was term no. {number}. Start it again with --seed {number}."
+  wait_for(terminal, edit screen, line)
+  if screen.frame(0).text().trim() != line { panic("it left more than that line on the terminal") }
 
   // Read to the end, since it can't end while the terminal's buffer is full.
   while tasks.limit_waits(10s, () => terminal.next()) is not none {}
