@@ -1,6 +1,6 @@
 import ./app { App }
 import ./balance { Strategy }
-import ./player { read_card, read_choice, text_at, type_keys, words_at }
+import ./player { read_card, read_choice, right, text_at, type_keys, words_at }
 
 // Each grade's letter, with the fewest stars that earn it out of 24 and out of 8, and its picture.
 table Mark | letter: Str | of_24: Int | of_8: Int | remark_starts: Str | picture: Str {
@@ -74,4 +74,71 @@ test "the report card lists the notice that was ticked as each week began" {
   screen = type_keys(edit state, "nynyny")
   expect List.filled_by(8, at => text_at(screen, 60, 13 + at, 20)) == expected
   expect expected.count(row => row.ends_with("none")) == 3
+}
+
+// Ends lessons until there's prep for any job, and then presses `key` on the card at `at`.
+fn do_job(edit state: App, at: Size, key: Str) {
+  while not (state.game.phase is :copying(prep) and prep >= 2) {
+    expect state.game.phase is not :over
+    _ = type_keys(edit state, "ny")
+  }
+
+  _ = type_keys(
+    edit state,
+    "{right.repeat((at - state.selected).floor_mod(state.game.deck.size))}{key}",
+  )
+}
+
+// Returns term 7's report card, for a deck of blank sheets and the cards with these titles and
+// generations.
+fn report_card_with(blanks: Size, kept: [(Text, Size)]) -> Text {
+  var state = App.new(7)
+
+  // This breeds Silent Reading and Spelling Bee down to one line, and the latter makes the blanks.
+  for at in [3, 4, 5, 0, 1, 2] { do_job(edit state, at, "c") }
+  for _ in 0..blanks { do_job(edit state, 3, "c") }
+  while state.game.deck.find_where(
+    it => it.lines.size > 0 and not kept.has((it.title, it.generation))
+  ) is some(at) {
+    do_job(edit state, at, "b")
+  }
+
+  expect state.game.deck.size == 10
+  type_keys(edit state, "ny".repeat(31))
+}
+
+fn expect_best_is_original(screen: Str, title: Str) {
+  best = read_card(screen, 62, 4) else panic("no card is shown")
+  expect text_at(screen, 60, 3, 20) == "Best worksheet"
+  expect best.title == title and best.generation == 0
+}
+
+test "a card that teaches beats a blank sheet, whatever its drawbacks" {
+  expect_best_is_original(
+    report_card_with(8, [("Times Tables", 0), ("Class Play", 0)]),
+    "Times Tables",
+  )
+}
+
+test "a card that teaches beats one that only hushes" {
+  expect_best_is_original(
+    report_card_with(8, [("Silent Reading", 3), ("Class Play", 0)]),
+    "Class Play",
+  )
+}
+
+test "if no card teaches, there's no best worksheet" {
+  screen = if each(false, true) {
+    report_card_with(10, [])
+  } else {
+    report_card_with(9, [("Silent Reading", 3)])
+  }
+
+  expect text_at(screen, 60, 3, 20) == "No best worksheet"
+  for row in 4..12 { expect text_at(screen, 60, row, 20) == "" }
+}
+
+test "with no jobs done, term 7's best worksheet is Weather Chart" {
+  var state = App.new(7)
+  expect_best_is_original(type_keys(edit state, "ny".repeat(31)), "Weather Chart")
 }
