@@ -60,7 +60,41 @@ pub fn drawbacks(deck: [Card]) -> Int {
   deck.sum(sheet => sheet.lines.count(line => line.effect.is_drawback()))
 }
 
+// What a card leaves taught in a quiet class, with nothing taught before it and no notice.
+spec fn teaching(sheet: Card) -> Int {
+  taught = Board { taught: [0, 0, 0], noise: 0, notice: none }.after_card(sheet.lines).taught
+  taught[0] + taught[1] + taught[2]
+}
+
+spec fn merit(sheet: Card) -> Int {
+  teaching(sheet) - sheet.lines.count(line => line.effect.is_drawback())
+}
+
 // The card that teaches most to a quiet class, less a point for each drawback.
 pub fn best_worksheet(deck: [Card]) -> Card? {
+  // It's a card of the deck that teaches something, and there is one whenever the deck has such a
+  // card.
+  claim if result is some(best) { deck.has(best) and teaching(best) > 0 }
+  claim if result is none {
+    every sheet in deck { teaching(sheet) == 0 }
+  }
+
+  // A blank sheet is never praised.
+  claim if result is some(best) { not best.lines.is_empty() }
+
+  // No card that teaches has more merit.
+  claim if result is some(best) {
+    every sheet in deck {
+      if teaching(sheet) > 0 { merit(sheet) <= merit(best) }
+    }
+  }
+
+  // A tie goes to the card that comes first.
+  claim if result is some(best) {
+    every at, sheet in deck {
+      if teaching(sheet) > 0 and merit(sheet) == merit(best) { deck[..at + 1].has(best) }
+    }
+  }
+
   deck.max_by(sheet => Board {}.after_card(sheet.lines).taught.sum() - drawbacks([sheet]))
 }
