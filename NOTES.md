@@ -21,6 +21,8 @@
 11. Sorting never adds, loses or alters a card, and never costs prep.
 12. Sorted or not, r, c and b act on the card that's shown as selected.
 13. The number that's printed when I leave starts the term that I was in.
+14. The best worksheet is a card of my deck that teaches something, and there is one whenever my deck
+    has such a card.
 
 ## Other rules
 These are the rules of a week with no notice. README.md says what each notice changes.

@@ -67,6 +67,12 @@ it. Starting the week fixes your choice, and the notice's rules end with the wee
 "More" and "less" apply to teaching lines alone, and not to losses such as Reading -1. A notice's prep
 goes to the copy room after its week, and stars are judged against the goals as it changed them.
 
+## The best worksheet
+The report card tries each card of your deck on a quiet class, with nothing taught and no notice. Of
+those that teach something, the best is the one that teaches most, less a point for each drawback. A tie
+goes to the one that comes first in the deck, as it would stand if you had never sorted it. If no card
+teaches anything, it says "No best worksheet".
+
 ## What's proved
 - A copy has exactly its parent's lines, in order, minus the faintest, and a tie goes to the lowest
   line. The card that joins the deck is the one that the rules previewed, and its parent is unchanged.
@@ -97,6 +103,9 @@ goes to the copy room after its week, and stars are judged against the goals as 
 - A week is judged by the goals that the copy room gave for it, which only choosing a notice changes.
   The stars count just the goals that were met at the end of Friday, and each grade is the best that
   those stars are enough for.
+- The best worksheet is a card of the deck that teaches something, and there is one whenever the deck has
+  such a card. It's the one of them that teaches most, less a point for each drawback, or the first in a
+  tie. That goes by each card's totals, which are only tested.
 - The keys that play, retrace, copy and bin act on the selected card and line, which always exist
   unless the hand is empty or the card is blank. Quitting mid-term by q, ending a lesson early and
   leaving prep unspent each ask first, and happen just when the next key is y.
@@ -134,7 +143,7 @@ of notice. If one failed, it would stop that key with a panic rather than give a
   - The copy room's deck, preview, notes and ticked notice match a plain model after each key, and its
     noticeboard matches Friday's chalkboard and the next Monday's, notice and all.
   - The report card has the right stars, grades, large letter and remark for every total of stars, and
-    lists each week's notice.
+    lists each week's notice. It shows the best worksheet, or says that there's none.
   - The forecast says which lines are doubled or skipped, on every card that can be bred, and the
     rules screen agrees with a term that's played.
   - Each effect and each notice has its own explanation.
@@ -142,8 +151,8 @@ of notice. If one failed, it would stop that key with a panic rather than give a
   and full color, and that NO_COLOR turns color off.
 - That leaving by q or Ctrl-C prints a number that starts the same term, and that a signal prints none.
 - Which keys reach the game: none while the window is too small, and none with Alt or Ctrl.
-- Where the selection goes after an arrow key or a move, which card is the best worksheet, the
-  command line, and that whole terms of random keys don't crash.
+- Where the selection goes after an arrow key or a move, the command line, and that whole terms of
+  random keys don't crash.
 - The balance. A simulated player who never copies, or copies blindly, usually gets a D, and one who
   breeds cards while looking a single copy ahead usually gets a B. Neither takes notices, so nothing
   checks their balance.
@@ -161,4 +170,5 @@ Nothing checks the colors in other 16-color themes.
 | app | What each key does |
 | view, paint, classroom, copy_room, report_card, help, staffroom | The screens |
 
-A module's tests are beside it. player.tests has the helpers that type keys and read the screen.
+A module's tests are beside it. player.tests has the helpers that type keys and read the screen, and
+contrast.tests has the models of how terminals show colors.

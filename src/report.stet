@@ -70,7 +70,19 @@ spec fn merit(sheet: Card) -> Int {
   teaching(sheet) - sheet.lines.count(line => line.effect.is_drawback())
 }
 
-// The card that teaches most to a quiet class, less a point for each drawback.
+fn taught_by(sheet: Card) -> Int {
+  claim result == teaching(sheet)
+
+  Board {}.after_card(sheet.lines).taught.sum()
+}
+
+fn score(sheet: Card) -> Int {
+  claim result == merit(sheet)
+
+  taught_by(sheet) - drawbacks([sheet])
+}
+
+// Of the cards that teach something, the one that teaches most, less a point for each drawback.
 pub fn best_worksheet(deck: [Card]) -> Card? {
   // It's a card of the deck that teaches something, and there is one whenever the deck has such a
   // card.
@@ -96,5 +108,5 @@ pub fn best_worksheet(deck: [Card]) -> Card? {
     }
   }
 
-  deck.max_by(sheet => Board {}.after_card(sheet.lines).taught.sum() - drawbacks([sheet]))
+  deck.filter(sheet => taught_by(sheet) > 0).max_by(sheet => score(sheet))
 }

@@ -31,4 +31,20 @@ test "the best worksheet teaches most, less a point for each drawback" {
   expect drawbacks(deck) == 3
 }
 
+test "a card whose teaching is skipped, drowned or undone isn't the best, and a tie goes to the first" {
+  useless: List<Card> = [
+    worksheet("Skipped", [:stop, :teach(:sums, 9)]),
+    worksheet("Drowned", [:noise, :teach(:sums, 1)]),
+    worksheet("Undone", [:teach(:sums, 2), :muddle(:sums, 2)]),
+  ]
+  tied = ["First", "Second"].map(title => worksheet(title, [
+    :teach(:sums, 1),
+    :noise,
+    :marking,
+    :overrun,
+  ]))
+  expect best_worksheet([]) is none and best_worksheet(useless) is none
+  expect best_worksheet(useless + tied)?.title == "First"
+}
+
 fn range(from: Size, to: Size) -> List<Size> { List.filled_by(to - from, at => from + at) }

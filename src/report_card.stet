@@ -51,6 +51,8 @@ pub fn draw(edit frame: Frame, game: Term) {
   if report.best_worksheet(game.deck) is some(best) {
     frame.put(63, 3, "Best worksheet", paint.accent)
     paint.card(edit frame, 62, 4, best)
+  } else {
+    frame.put(62, 3, "No best worksheet", paint.accent)
   }
 
   notices(edit frame, game.weeks)
