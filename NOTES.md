@@ -1,8 +1,7 @@
 # Notes
 
 ## Open questions about the spec
-- **Should sorting change what's dealt afterwards?** Here it doesn't, because of rule 10. The sorted
-  order is the copy room's, and lessons shuffle the deck as it would stand if I had never sorted it.
+None.
 
 ## Rules that must always hold
 1. A copy has exactly its parent's lines, in order, minus the faintest. Of equally faint lines, the
@@ -23,6 +22,7 @@
 13. The number that's printed when I leave starts the term that I was in.
 14. The best worksheet is a card of my deck that teaches something, and there is one whenever my deck
     has such a card.
+15. The same keys in a numbered term give the same deals, stars and grades in every version.
 
 ## Other rules
 These are the rules of a week with no notice. README.md says what each notice changes.
@@ -76,6 +76,7 @@ These are the rules of a week with no notice. README.md says what each notice ch
   Cards that tie keep their order. The first card is then selected, with the pen on its top line.
 - The order lasts until the next sort, on later visits too. A copy lands just after its parent, and
   binning closes the gap. Another term starts in the usual order.
+- Sorting doesn't change what's dealt. Lessons shuffle the deck as it would stand if I had never sorted it.
 - Sorting is free, even with no prep left, and keeps the choice of notice. u takes a sort back in its
   turn, with the selection and the pen.
 - If the deck is already in order, s says so, moves neither the selection nor the pen, and gives u
