@@ -6,23 +6,22 @@ None.
 ## Rules that must always hold
 1. A copy has exactly its parent's lines, in order, minus the faintest. Of equally faint lines, the
    lowest on the card goes.
-2. The copy that I get is the one that the preview showed.
+2. I get what I was shown: a copy is the one in the preview, and under any notice, playing a card does
+   what the forecast said.
 3. A card's effects resolve from top to bottom, and a line that has vanished does nothing.
-4. I only gain a card by copying one of my own, and I only lose one by binning it.
-5. Retracing darkens the line that I chose, and changes no other.
+4. I only gain a card by copying one of my own, only lose one by binning it, and only alter one by
+   retracing it. Sorting does none of those, and never costs prep.
+5. Sorted or not, r, c and b act on the card that's shown as selected. Retracing darkens the line that I
+   chose, and changes no other.
 6. I never spend prep that I don't have, and a move that's refused costs me nothing.
 7. I can always get to the end of term, and the report card counts just the goals that I met.
 8. A week is played under just the notice that was shown as taken when I started it, and that
    notice's rules end with the week.
-9. Under any notice, playing a card does what the forecast said.
-10. If I never take a notice, a numbered term has the same inks, goals, deals and results as it had
-    before there were notices.
-11. Sorting never adds, loses or alters a card, and never costs prep.
-12. Sorted or not, r, c and b act on the card that's shown as selected.
-13. The number that's printed when I leave starts the term that I was in.
-14. The best worksheet is a card of my deck that teaches something, and there is one whenever my deck
-    has such a card.
-15. The same keys in a numbered term give the same deals, stars and grades in every version.
+9. The best worksheet is a card of my deck that teaches something, and there is one whenever my deck
+   has such a card.
+10. The same keys in a numbered term give the same inks, goals, deals, results, stars and grades in
+    every version.
+11. The number that's printed when I leave starts the term that I was in.
 
 ## Other rules
 These are the rules of a week with no notice. README.md says what each notice changes.
@@ -40,6 +39,7 @@ These are the rules of a week with no notice. README.md says what each notice ch
   Retracing costs 1, copying 2 and binning 1. Prep that isn't spent is lost. Week 8 still shows prep.
 - A card can be binned while ten others remain.
 - A line is good or bad by itself, so "Next twice" is a good line even when it doubles a drawback.
+  Each line that's marked × counts as one drawback, even if it's doubled or never reached.
 - Ink runs from 1 to 5. Each term prints the originals' lines up to a step lighter or darker, and
   never at 5, so any card can be bred down to just its good lines. Ink doesn't affect a line's
   strength, and a copy's lines are as dark as its parent's.
@@ -52,32 +52,13 @@ These are the rules of a week with no notice. README.md says what each notice ch
 - Any TERM that starts with "linux" counts as the Linux console, and gets no color whatever COLORTERM says.
 - A term isn't saved. "Another term" is the one with the next number.
 
-## Notices
-- Each copy room offers two different notices for the coming week, and week 1 has none. The offers
-  depend only on the term's number and the week. No notice is offered two weeks running, and Student
-  Teacher and Inspection aren't offered for week 8. Every term offers all eight.
-- Each visit starts with neither taken. 1 or 2 takes that notice in place of the other, and the same
-  key again drops it. That's free, even with no prep left. Starting the week fixes the choice.
-- Choosing isn't a job: u never changes the choice, and choosing never changes what u can undo.
-- "More" and "less" apply to teaching lines alone, each time that one happens, and not to losses.
-  Noise eats into "2 more": in Book Week, Reading +1 teaches 1 at a noise of 2, and nothing at 3.
+### Under a notice
+- "More" and "less" apply each time that a teaching line happens. Noise eats into "2 more": in Book
+  Week, Reading +1 teaches 1 at a noise of 2, and nothing at 3.
 - In Mock Exams a doubled line still counts as one of the two, and "Next twice" does nothing if it's
   the second.
 - On a School Trip, noise drops just 1 between Monday and Friday.
-- A notice's prep goes to the copy room after its week, and stars are judged against the goals as the
-  notice changed them. No notice changes what's printed on a card.
+- No notice changes what's printed on a card.
 - The copy room names both notices, ticks the one that's taken, and shows next week's goals as it
   changes them. The chalkboard names the week's notice, and it and the forecast say where that
-  changes a result. i shows what each notice does, and the report card lists each week's.
-
-## Sorting
-- In the copy room, s puts blank sheets first, and then the other cards by how many drawbacks they
-  have, most first. Each line that's marked × counts as one, even if it's doubled or never reached.
-  Cards that tie keep their order. The first card is then selected, with the pen on its top line.
-- The order lasts until the next sort, on later visits too. A copy lands just after its parent, and
-  binning closes the gap. Another term starts in the usual order.
-- Sorting doesn't change what's dealt. Lessons shuffle the deck as it would stand if I had never sorted it.
-- Sorting is free, even with no prep left, and keeps the choice of notice. u takes a sort back in its
-  turn, with the selection and the pen.
-- If the deck is already in order, s says so, moves neither the selection nor the pen, and gives u
-  nothing more to undo. In class and at the report card, s does nothing.
+  changes a result. The report card lists each week's notice.
