@@ -1,8 +1,9 @@
 import ./card { Card }
+import ./samples { lines_of }
 import ./worksheets
 
 fn after(effects: [Effect], start: Board = Board {}) -> Board {
-  start.after_card(effects.map(effect => Line { effect, ink: 3 }))
+  start.after_card(lines_of(effects))
 }
 
 test "noise weakens only the teaching that comes below it" {

@@ -1,16 +1,16 @@
 import random
-import ./card { Line }
 import ./effect { Effect }
 import ./player {
   number, pick_card, read_chalked_notice, read_desk, take_turn, text_at, to_copy_room, type_keys,
   words_at,
 }
+import ./samples { card_of, lines_of }
 import ./term
 import ./worksheets
 
 fn forecast_of(effects: [Effect], start: Board) -> List<Text> {
   var frame = Frame.new((80, 24))
-  forecast(edit frame, "Test", board.resolve(effects.map(effect => Line { effect, ink: 3 }), start))
+  forecast(edit frame, "Test", board.resolve(lines_of(effects), start))
   frame.text().lines().map(line => "{line.trim()}").filter(line => not line.is_empty())
 }
 
@@ -296,7 +296,7 @@ test "the classroom shows the week's goals, the board and the hand that the rule
 }
 
 test "a lesson that's over says why, and where Enter leads" {
-  sheet = card.Card { title: "Test", lines: [Line { effect: :extra_period, ink: 3 }] }
+  sheet = card_of("Test", [:extra_period])
   var rng = random.new(1), frame = Frame.new((80, 24))
   var emptied = Lesson.new([sheet], Board {}, :monday, edit rng)
   emptied.play(0)

@@ -1,9 +1,9 @@
-import ./card { Line }
 import ./effect { Effect }
+import ./samples { card_of }
 import ./worksheets
 
 fn lesson_with(copies: Size, effects: [Effect]) -> Lesson {
-  sheet = Card { title: "Test", lines: effects.map(effect => Line { effect, ink: 3 }) }
+  sheet = card_of("Test", effects)
   var rng = random.new(1)
   Lesson.new(List.filled(copies, sheet), Board {}, :monday, edit rng)
 }
@@ -43,14 +43,9 @@ test "cards that pay for themselves are still played only once each" {
 
 // Deals a deck whose cards have the same lines, and are told apart by their titles.
 fn numbered_lesson(seed: u64, cards: Size, effects: [Effect]) -> Lesson {
-  lines = effects.map(effect => Line { effect, ink: 3 })
+  deck = List.filled_by(cards, at => card_of("{at}", effects))
   var rng = random.new(seed)
-  Lesson.new(
-    List.filled_by(cards, at => Card { title: "{at}", lines }),
-    Board {},
-    :monday,
-    edit rng,
-  )
+  Lesson.new(deck, Board {}, :monday, edit rng)
 }
 
 fn hand_after_a_play(cards: Size, effects: [Effect]) -> Size {

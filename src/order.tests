@@ -1,14 +1,11 @@
-import ./card { Line }
 import ./effect { Effect }
+import ./samples { card_of }
 
 // Each card has a letter for its title. In a pattern, x is a drawback and + is a good line.
 fn deck_of(patterns: [Str]) -> List<Card> {
-  List.filled_by(patterns.size, at => Card {
-    title: "abcdefgh"[at..at + 1],
-    lines: patterns[at].bytes.map(mark => Line {
-      effect: if mark == 'x' { Effect.noise } else { Effect.draw },
-      ink: 3,
-    }),
+  List.filled_by(patterns.size, at => {
+    effects = patterns[at].bytes.map(mark => if mark == 'x' { Effect.noise } else { Effect.draw })
+    card_of("abcdefgh"[at..at + 1], effects)
   })
 }
 

@@ -1,3 +1,5 @@
+import ./samples { card_of }
+
 test "each total of stars has its grade" {
   expect range(0, 25).map(stars => grade(stars, 24).letter).join(" ")
     == "F F F F F F F F F F D D D D C C C B B B B A A A A+"
@@ -16,16 +18,12 @@ test "each grade starts at its own percentage" {
     == "A+ A A B B C C D D F"
 }
 
-fn worksheet(title: Str, effects: [effect.Effect]) -> Card {
-  Card { title, lines: effects.map(effect => card.Line { effect, ink: 3 }) }
-}
-
 test "the best worksheet teaches most, less a point for each drawback" {
   deck = [
-    worksheet("Flawed", [:teach(:sums, 5), :marking, :overrun]),
-    worksheet("Best", [:next_twice, :teach(:reading, 2)]),
-    worksheet("Stopped", [:teach(:sums, 1), :stop, :teach(:sums, 9)]),
-    worksheet("Blank", []),
+    card_of("Flawed", [:teach(:sums, 5), :marking, :overrun]),
+    card_of("Best", [:next_twice, :teach(:reading, 2)]),
+    card_of("Stopped", [:teach(:sums, 1), :stop, :teach(:sums, 9)]),
+    card_of("Blank", []),
   ]
   expect best_worksheet(deck)?.title == "Best"
   expect drawbacks(deck) == 3
@@ -33,16 +31,12 @@ test "the best worksheet teaches most, less a point for each drawback" {
 
 test "a card whose teaching is skipped, drowned or undone isn't the best, and a tie goes to the first" {
   useless: List<Card> = [
-    worksheet("Skipped", [:stop, :teach(:sums, 9)]),
-    worksheet("Drowned", [:noise, :teach(:sums, 1)]),
-    worksheet("Undone", [:teach(:sums, 2), :muddle(:sums, 2)]),
+    card_of("Skipped", [:stop, :teach(:sums, 9)]),
+    card_of("Drowned", [:noise, :teach(:sums, 1)]),
+    card_of("Undone", [:teach(:sums, 2), :muddle(:sums, 2)]),
   ]
-  tied = ["First", "Second"].map(title => worksheet(title, [
-    :teach(:sums, 1),
-    :noise,
-    :marking,
-    :overrun,
-  ]))
+  tied =
+    ["First", "Second"].map(title => card_of(title, [:teach(:sums, 1), :noise, :marking, :overrun]))
   expect best_worksheet([]) is none and best_worksheet(useless) is none
   expect best_worksheet(useless + tied)?.title == "First"
 }

@@ -1,4 +1,5 @@
 import ./effect { Effect }
+import ./samples { card_of }
 
 fn Term.lesson(self) -> Lesson {
   :teaching(_, current) = @phase else panic("there's no lesson")
@@ -161,7 +162,7 @@ fn monday_under(wanted: Notice) -> Term {
 // Starts the lesson again, with one made-up card, and plays that. The deck stays as it was.
 fn Term.play_lines(edit self, effects: [Effect]) {
   :teaching(day, current) = copy @phase else panic("there's no lesson")
-  sheet = Card { title: "Test", lines: effects.map(effect => card.Line { effect, ink: 3 }) }
+  sheet = card_of("Test", effects)
   quiet = Board { ..current.board, noise: 0 }
   @phase = :teaching(day, Lesson.new([sheet], quiet, day, edit @rng))
   @make(:play(0))
