@@ -3,7 +3,7 @@ import extra/tui { Key }
 import ./term
 import ./player {
   down, left, read_card, read_chalked_notice, read_choice, read_desk, right, take_turn, text_at,
-  to_copy_room, type_keys, up, words_at,
+  to_copy_room, to_report_card, type_keys, up, words_at,
 }
 
 const subjects: [Str; 3] = ["Reading", "Sums", "Science"]
@@ -184,7 +184,7 @@ test "s does nothing in class or at the report card, or when it answers a questi
   var state = App.new(7)
   expect names(read_desk(type_keys(edit state, "s"), 8).cards)
     == "Volcano Model, Class Play, Word Search, Pond Life, Times Tables"
-  before = type_keys(edit state, each(right, "ny".repeat(31)))
+  before = type_keys(edit state, each(right, to_report_card))
   expect type_keys(edit state, "s") == before and state.order == App.new(7).order
 
   state = term_7()

@@ -5,7 +5,7 @@ import system { FakeEnv, FakeLog, FakeStdin, FakeStdout }
 import unix { FakeTerminal, SignalKind }
 import extra/tui
 import ./contrast { Monitor }
-import ./player { down, left, right, to_copy_room, type_keys }
+import ./player { down, left, right, stages_in_term, to_copy_room, to_report_card, type_keys }
 
 with Env = FakeEnv.new(),
   Log = FakeLog.new(),
@@ -51,7 +51,7 @@ test "--seed chooses the term, and anything but a number is refused" {
   expect main() == 2 and Stdout.out.is_empty()
 
   Env.arguments = ["--seed", "18446744073709551615"]
-  Stdin.after(1s, " {"ny".repeat(31)}")
+  Stdin.after(1s, " {to_report_card}")
   Stdin.after(2s, "q")
   expect main() == 0 and Stdout.out.contains("Term no. 18446744073709551615")
 }
@@ -59,7 +59,7 @@ test "--seed chooses the term, and anything but a number is refused" {
 // Skips to the report card, and returns the number that's printed on it.
 fn term_number() -> Text {
   Stdout.out.clear()
-  Stdin.after(1s, " {"ny".repeat(31)}")
+  Stdin.after(1s, " {to_report_card}")
   Stdin.after(2s, "q")
   expect main() == 0
   output = Stdout.out.utf8_lossy()
@@ -90,25 +90,25 @@ fn screens_of(seed: u64?, keys: [Text]) -> List<tui.Frame> {
   })
 }
 
-// Returns the screen that the keys leave in term 1.
-fn screen_after(keys: [Text]) -> Text {
+// Returns the text of the last of those screens, in term 1.
+fn last_screen_of(keys: [Text]) -> Text {
   screens = screens_of(1, keys)
   screens[screens.size - 1].text()
 }
 
 test "Alt-Enter on the rules screen plays no card" {
   run_as_written()
-  expect screen_after(["\x1b\r", "x"]).contains("Periods left 3")
+  expect last_screen_of(["\x1b\r", "x"]).contains("Periods left 3")
 }
 
 test "a key that's pressed with Alt or Ctrl does nothing, on any screen" {
   run_as_written()
-  to_screen = each("", " ", " n", " q", " {to_copy_room}c", " {"ny".repeat(31)}")
+  to_screen = each("", " ", " n", " q", " {to_copy_room}c", " {to_report_card}")
   with_alt = "\r ?12abcinqrsuy".char_list().map(key => "\x1b{key}")
   with_ctrl = "abnqrsuy".bytes.map(letter => "{Char(letter & 0x1f)}")
   arrows: List<Text> = ["\x1b[1;3B", "\x1b[1;3C", "\x1b[1;5B", "\x1b[1;5C"]
-  before = screen_after([to_screen])
-  for chord in with_alt + with_ctrl + arrows { expect screen_after([to_screen, chord]) == before }
+  before = last_screen_of([to_screen])
+  for chord in with_alt + with_ctrl + arrows { expect last_screen_of([to_screen, chord]) == before }
 }
 
 table Setup            | term: Str        | colorterm: Str | monitor: Monitor {
@@ -131,7 +131,7 @@ test "term 7 can be read on the console and on xterm, from its rules to its repo
   setup.apply()
   var keys: List<Text> = [" ", "?", "x", "i", "x", "q", "n"]
   keys.extend(List.filled(5, "{right}"))
-  for _ in 0..31 { keys.extend(["n", "y"]) }
+  for _ in 0..stages_in_term { keys.extend(["n", "y"]) }
   screens = screens_of(7, keys)
   for screen in screens { expect setup.monitor.washed_out(screen) == [] }
 
@@ -267,14 +267,14 @@ test "Ctrl-C in the copy room leaves a number that starts the same term" {
 test "after another term, the line has that term's number" {
   run_as_written()
   Env.arguments = ["--seed", "7"]
-  expect leave_by(" qn{"ny".repeat(31)}aqy")
+  expect leave_by(" qn{to_report_card}aqy")
     == (0, "That was term no. 8. Start it again with --seed 8.\n")
 }
 
 test "q at the report card prints the line without asking" {
   run_as_written()
   Env.arguments = ["--seed", "7"]
-  expect leave_by(" {"ny".repeat(31)}q") == (0, line_for(7))
+  expect leave_by(" {to_report_card}q") == (0, line_for(7))
 }
 
 test "the line has all of the largest number, even in a window that's too small" {
@@ -291,7 +291,7 @@ test "however and wherever I leave, the one line that's left has the term that I
   seed = [rng.next(), 0, u64.max_value()][rng.below(3)]
   var state = App.new(seed), typed = " "
   for _ in 0..rng.below(4) {
-    keys = "{"ny".repeat(31)}{["", "a"][rng.below(2)]}"
+    keys = "{to_report_card}{["", "a"][rng.below(2)]}"
     _ = type_keys(edit state, keys)
     typed.add(keys)
   }
@@ -305,7 +305,7 @@ test "however and wherever I leave, the one line that's left has the term that I
   }
 
   // Keys that are typed ahead mustn't start another term on the way out.
-  typed.add("{if state.has_quit { "" } else { "\x03" }}x{"ny".repeat(31)}a")
+  typed.add("{if state.has_quit { "" } else { "\x03" }}x{to_report_card}a")
   Env.arguments = ["--seed", "{seed}"]
   expect leave_by(typed) == (if state.has_quit { 0 } else { 130 }, line_for(state.game.seed))
 }

@@ -12,7 +12,13 @@ pub const up = "\x1b[A"
 pub const down = "\x1b[B"
 pub const left = "\x1b[D"
 pub const right = "\x1b[C"
+
+// A term with no School Trip has 8 weeks of 3 lessons, and 7 visits to the copy room between them.
+pub const stages_in_term = 8 * 3 + 7
+
+// From the first Monday, these end each lesson and visit at once: n asks to, and y agrees.
 pub const to_copy_room = "nynyny"
+pub const to_report_card = "ny".repeat(stages_in_term)
 
 // Types the keys, and returns the text on the screen. A Session runs the view with no terminal.
 pub fn type_keys(edit state: App, keys: Str, size: (Int, Int) = (80, 24)) -> Text {

@@ -1,6 +1,6 @@
 import ./app { App }
 import ./balance { Strategy }
-import ./player { read_card, read_choice, right, text_at, type_keys, words_at }
+import ./player { read_card, read_choice, right, text_at, to_report_card, type_keys, words_at }
 
 // Each grade's letter, with the fewest stars that earn it out of 24 and out of 8, and its picture.
 table Mark | letter: Str | of_24: Int | of_8: Int | remark_starts: Str | picture: Str {
@@ -104,7 +104,7 @@ fn report_card_with(blanks: Size, kept: [(Text, Size)]) -> Text {
   }
 
   expect state.game.deck.size == 10
-  type_keys(edit state, "ny".repeat(31))
+  type_keys(edit state, to_report_card)
 }
 
 fn expect_best_is_original(screen: Str, title: Str) {
@@ -140,5 +140,5 @@ test "if no card teaches, there's no best worksheet" {
 
 test "with no jobs done, term 7's best worksheet is Weather Chart" {
   var state = App.new(7)
-  expect_best_is_original(type_keys(edit state, "ny".repeat(31)), "Weather Chart")
+  expect_best_is_original(type_keys(edit state, to_report_card), "Weather Chart")
 }
