@@ -2,8 +2,8 @@ import random
 import extra/tui { Key }
 import ./term
 import ./player {
-  down, left, read_card, read_chalked_notice, read_choice, read_desk, right, take_turn, text_at,
-  to_copy_room, to_report_card, type_keys, up, words_at,
+  down, left, read_card, read_chalked_notice, read_choice, read_desk, right, screen_after,
+  take_turn, text_at, to_copy_room, to_report_card, type_keys, up, words_at,
 }
 
 const subjects: [Str; 3] = ["Reading", "Sums", "Science"]
@@ -55,30 +55,53 @@ test "next week's goals follow the choice at once" {
   expect noticeboard_row(type_keys(edit state, key), 3) == "Next week Reading 5 Sums 7 Science 9"
 }
 
-test "undo leaves the choice alone, and choosing leaves undo alone" {
-  var state = App.new(1)
-  start = type_keys(edit state, to_copy_room)
-  second = read_choice(start).offer[1]
-  expect read_card(type_keys(edit state, "1r"), 0, 5) != read_card(start, 0, 5)
-  for keys in ["2u", "u"] {
-    screen = type_keys(edit state, keys)
-    expect read_card(screen, 0, 5) == read_card(start, 0, 5) and screen.contains("Prep left 8")
-    expect read_choice(screen).taken == second
-  }
-
-  expect read_choice(type_keys(edit state, "2")).taken is none
+test "the selected card is shown beside its copy" {
+  expect screen_after("{to_copy_room}").count("Spelling Bee") == 2
+  expect screen_after("{to_copy_room}{right}").count("Times Tables") == 2
 }
 
-test "a notice is free with no prep left, and is fixed once the week starts" {
-  var state = App.new(1)
-  choice = read_choice(type_keys(edit state, "{to_copy_room}cccc1"))
-  expect choice.taken == choice.offer[0]
-  expect read_chalked_notice(type_keys(edit state, "n{each("1", "2", "u")}")) == choice.taken
+// Returns the text of the card whose top left corner is here, without its sides.
+fn card_at(screen: Str, column: Size, row: Size) -> List<Text> {
+  screen.lines()[row..row + 7].map(line => {
+    var text = ""
+    for char in line.char_list()[column + 1..column + 15] { text.push_char(char) }
+    text
+  })
 }
 
-test "1 only says no to a question, and takes no notice" {
+type Prep = Int where 0 <= it <= 4
+
+test "the copy that lands on the desk looks just like its preview" (
+  seed: u64,
+  line: Prep,
+  retraces: Prep,
+) {
+  var state = App.new(seed)
+  before = type_keys(
+    edit state,
+    "{to_copy_room}{right.repeat(each(0..10))}{down.repeat(line)}{"r".repeat(retraces)}",
+  )
+  after = type_keys(edit state, "c")
+  position = after.lines()[5].char_list().find('╔') else panic("no card is selected")
+  expect card_at(after, position + 16, 5) == card_at(before, 24, 14)
+}
+
+test "retracing changes the preview, and the notes say what will go" {
+  var state = App.new(1)  // Its Spelling Bee has inks 3, 3, 4 and 1.
+  expect type_keys(edit state, "{to_copy_room}").contains("The copy loses Prep -1")
+  screen = type_keys(edit state, "{down.repeat(3)}rr")
+  expect screen.contains("The copy loses Prep -1") and screen.contains("the lowest of the faintest")
+  expect type_keys(edit state, "r").contains("The copy loses Noise +1")
+  expect type_keys(edit state, "{down.repeat(2)}r").contains("The copy loses Reading +3")
+  expect type_keys(edit state, "").contains("Prep left 4")
+}
+
+test "a card can be copied until it's blank, and no further" {
   var state = App.new(1)
-  expect read_choice(type_keys(edit state, "{to_copy_room}{each("n", "q", "?")}1")).taken is none
+  screen = type_keys(edit state, "{to_copy_room}{"c{right}".repeat(4)}{down}")
+  expect screen.contains("Every line has faded") and not screen.contains("Preview")
+  expect type_keys(edit state, "n{to_copy_room}{right.repeat(4)}c").contains("can't be copied")
+  expect type_keys(edit state, "r").contains("There's no line there.")
 }
 
 // Term 7's first copy room, with 8 prep.

@@ -27,6 +27,12 @@ pub fn type_keys(edit state: App, keys: Str, size: (Int, Int) = (80, 24)) -> Tex
   session.render((edit provider) => with ui.View = edit provider { view.show(edit state) }).text()
 }
 
+// Returns the screen that the keys leave in term 1.
+pub fn screen_after(keys: Str) -> Text {
+  var state = App.new(1)
+  type_keys(edit state, keys)
+}
+
 // Selects a card at random, and returns the screen.
 pub fn pick_card(edit state: App, edit rng: Rng) -> Text {
   type_keys(edit state, right.repeat(rng.between(0, state.cards().size)))
