@@ -60,30 +60,19 @@ test "the selected card is shown beside its copy" {
   expect screen_after("{to_copy_room}{right}").count("Times Tables") == 2
 }
 
-// Returns the text of the card whose top left corner is here, without its sides.
-fn card_at(screen: Str, column: Size, row: Size) -> List<Text> {
-  screen.lines()[row..row + 7].map(line => {
-    var text = ""
-    for char in line.char_list()[column + 1..column + 15] { text.push_char(char) }
-    text
-  })
-}
-
-type Prep = Int where 0 <= it <= 4
+type PressCount = Int where 0 <= it <= 4
 
 test "the copy that lands on the desk looks just like its preview" (
   seed: u64,
-  line: Prep,
-  retraces: Prep,
+  downs: PressCount,
+  retraces: PressCount,
 ) {
   var state = App.new(seed)
-  before = type_keys(
-    edit state,
-    "{to_copy_room}{right.repeat(each(0..10))}{down.repeat(line)}{"r".repeat(retraces)}",
-  )
-  after = type_keys(edit state, "c")
-  position = after.lines()[5].char_list().find('╔') else panic("no card is selected")
-  expect card_at(after, position + 16, 5) == card_at(before, 24, 14)
+  parent = each(0..10)
+  keys = "{to_copy_room}{right.repeat(parent)}{down.repeat(downs)}{"r".repeat(retraces)}"
+  preview = read_card(type_keys(edit state, keys), 24, 14) else panic("there's no preview")
+  desk = read_desk(type_keys(edit state, "c"), 5)
+  expect desk.selected == parent and desk.cards[parent + 1 - desk.more_before] == preview
 }
 
 test "retracing changes the preview, and the notes say what will go" {

@@ -64,28 +64,19 @@ test "the report card is that of the term that was played" {
 
 test "the report card shows the goals that were met, and their grades" {
   var state = App.new(5)
-  for _ in 0..8 {
-    for _ in 0..3 {
-      while state.game.phase is :teaching(_, current) and not current.is_over() {
-        state.press(:enter)
-      }
-
+  while state.game.phase is not :over {
+    if state.game.phase is :copying(_) {
+      _ = type_keys(edit state, "ny")
+    } else {
       state.press(:enter)
     }
-
-    if state.game.phase is :copying(_) { _ = type_keys(edit state, "ny") }
   }
 
   screen = type_keys(edit state, "")
-  rows = List.filled_by(24, row => words_at(screen, 0, row, 60))
-  for at, title in ["Reading", "Sums", "Science"] {
-    marks = state.game.weeks.map(week => if week.taught[at] >= week.goal[at] { "★" } else { "·" })
-    expect rows[7 + at].starts_with("{title} {marks.join(" ")} ")
-  }
-
-  stars = rows[7..10].sum(row => row.count("★"))
-  expect stars > 0 and rows[12].starts_with("Goals met {stars} of 24")
-  expect rows[3].starts_with("REPORT CARD Term no. 5") and rows[16] == "Overall F"
+  stars = expect_marks(screen, state.game.weeks)
+  expect stars > 0 and words_at(screen, 0, 12, 47) == "Goals met {stars} of 24"
+  expect words_at(screen, 0, 3, 60) == "REPORT CARD Term no. 5"
+  expect words_at(screen, 0, 16, 60) == "Overall F"
 }
 
 test "the report card lists the notice that was ticked as each week began" {
