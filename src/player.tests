@@ -2,6 +2,7 @@
 // code with the drawing, and panics at anything that it can't make sense of.
 import random { Rng }
 import extra/term_ui as ui
+import extra/tui { Frame }
 import ./app { App }
 import ./card { Card, Ink, Line }
 import ./effect { Amount, Effect, Subject }
@@ -20,11 +21,18 @@ pub const stages_in_term = 8 * 3 + 7
 pub const to_copy_room = "nynyny"
 pub const to_report_card = "ny".repeat(stages_in_term)
 
-// Types the keys, and returns the text on the screen. A Session runs the view with no terminal.
+// Runs the view on the keys that the session has been sent, in 256 colors and with no terminal.
+pub fn render(edit session: ui.Session, edit state: App) -> Frame {
+  session.render((edit provider) => with ui.View = edit provider {
+    view.show(edit state, :ansi256)
+  })
+}
+
+// Types the keys, and returns the text on the screen.
 pub fn type_keys(edit state: App, keys: Str, size: (Int, Int) = (80, 24)) -> Text {
   var session = ui.Session.new(size)
   session.send_keys(keys)
-  session.render((edit provider) => with ui.View = edit provider { view.show(edit state) }).text()
+  render(edit session, edit state).text()
 }
 
 // Returns the screen that the keys leave in term 1.
