@@ -1,6 +1,6 @@
 // How terminals show the colors that they're sent, for the tests of what can be read on them.
 import colors
-import extra/tui { Color, Frame, Style }
+import extra/tui { Color, Frame, Run, Style }
 
 // Each in its usual palette. xterm also stands for the terminals that have more than 16 colors.
 pub type Monitor = console | xterm
@@ -68,21 +68,34 @@ fn Monitor.contrast(self, style: Style) -> F64 {
   max(ratio, 1.0 / ratio)
 }
 
-// Lists the letters, digits and × marks that have too little contrast. The faintest ink is meant to
-// look faded, so it's allowed a little less.
+// The runs that have letters, digits or × marks.
+fn writing(frame: Frame) -> List<Run> {
+  frame.runs().flat_map(row => row.filter(run => {
+    run.text.bytes.any(byte => byte.is_letter() or byte.is_digit()) or run.text.contains("×")
+  }))
+}
+
+// Lists the writing that has too little contrast. The faintest ink is meant to look faded, so it's
+// allowed a little less.
 pub fn Monitor.washed_out(self, frame: Frame) -> List<Text> {
   var found = List<Text>()
-  for row in frame.runs() {
-    for run in row {
-      has_words = run.text.bytes.any(byte => byte.is_letter() or byte.is_digit())
-      if not has_words and not run.text.contains("×") { continue }
-      ratio = @contrast(run.style)
-      least = if run.text.starts_with("1▁") { 2.5 } else { 3.0 }
-      if ratio < least { found.push("{run.text.trim()} has {ratio.to_fixed(1)}") }
-    }
+  for run in writing(frame) {
+    ratio = @contrast(run.style)
+    least = if run.text.starts_with("1▁") { 2.5 } else { 3.0 }
+    if ratio < least { found.push("{run.text.trim()} has {ratio.to_fixed(1)}") }
   }
 
   found
+}
+
+// A terminal's theme chooses its usual colors, the named ones and the first 16 of the 256.
+fn is_fixed(color: Color) -> Bool { color is :numbered(at) and at >= 16 }
+
+// Lists the writing whose color or background isn't one of the 240 that no theme changes.
+pub fn left_to_theme(frame: Frame) -> List<Text> {
+  writing(frame)
+    .filter(run => not is_fixed(run.style.color) or not is_fixed(run.style.background))
+    .map(run => run.text)
 }
 
 test "the ratios agree with those that the owner worked out" {
@@ -94,4 +107,14 @@ test "the ratios agree with those that the owner worked out" {
   expect [ink_2, ink_4, mark].map(it => Monitor.console.contrast(it).to_fixed(1))
     == ["1.1", "1.1", "1.4"]
   expect [chalk, gain].map(it => Monitor.xterm.contrast(it).to_fixed(1)) == ["2.2", "2.0"]
+}
+
+test "a word is left to the theme if either its color or its background is" {
+  fixed = Style { color: :numbered(16), background: :numbered(255) }
+  themed = each(Color.usual, :black, :numbered(15))
+  var frame = Frame.new((10, 3))
+  frame.put(0, 0, "neither", fixed)
+  frame.put(0, 1, "color", Style { ..fixed, color: themed })
+  frame.put(0, 2, "background", Style { ..fixed, background: themed })
+  expect left_to_theme(frame) == ["color", "background"]
 }

@@ -4,7 +4,7 @@ import sockets { FakeSignals }
 import system { FakeEnv, FakeLog, FakeStdin, FakeStdout }
 import unix { FakeTerminal, SignalKind }
 import extra/tui
-import ./contrast { Monitor }
+import ./contrast { Monitor, left_to_theme }
 import ./player { down, left, right, stages_in_term, to_copy_room, to_report_card, type_keys }
 
 with Env = FakeEnv.new(),
@@ -125,6 +125,12 @@ fn Setup.apply(self) {
   Env.vars["COLORTERM"] = @colorterm
 }
 
+// Only a terminal with 16 colors or fewer needs to rely on its theme.
+fn Setup.expect_readable(self, screen: tui.Frame) {
+  expect @monitor.washed_out(screen) == []
+  if self is :xterm_256 | :true_color { expect left_to_theme(screen) == [] }
+}
+
 test "term 7 can be read on the console and on xterm, from its rules to its report card" {
   run_as_written()
   setup = each(Setup.console, Setup.xterm)
@@ -133,7 +139,7 @@ test "term 7 can be read on the console and on xterm, from its rules to its repo
   keys.extend(List.filled(5, "{right}"))
   for _ in 0..stages_in_term { keys.extend(["n", "y"]) }
   screens = screens_of(7, keys)
-  for screen in screens { expect setup.monitor.washed_out(screen) == [] }
+  for screen in screens { setup.expect_readable(screen) }
 
   // The double border marks the selected card, and the arrows the pen, whatever the colors.
   seen = screens.map(screen => screen.text()).join("\n")
@@ -194,7 +200,7 @@ test "every screen of a term of random keys can be read, on each kind of termina
   var rng = random.new(each(0..2) + 2 * u64(Int(setup)))
   seed = rng.next()
   screens = screens_of(seed, keys_for_term(seed, edit rng))
-  for screen in screens { expect setup.monitor.washed_out(screen) == [] }
+  for screen in screens { setup.expect_readable(screen) }
   expect screens[screens.size - 1].text().contains("REPORT CARD")
 }
 
@@ -204,7 +210,8 @@ test "a window that's too small says so readably, on each kind of terminal" {
   setup.apply()
   Terminal.columns = 60
   screen = screens_of(7, [])[0]
-  expect screen.text().contains("Please make the window") and setup.monitor.washed_out(screen) == []
+  expect screen.text().contains("Please make the window")
+  setup.expect_readable(screen)
 }
 
 fn styles_on_first_monday() -> List<tui.Style> {

@@ -1,5 +1,5 @@
 import random
-import ./contrast { Monitor }
+import ./contrast { Monitor, left_to_theme }
 import ./player {
   down, left, render, right, screen_after, take_turn, text_at, to_copy_room, type_keys, up,
 }
@@ -88,6 +88,7 @@ fn expect_readable(state: App) {
   var frame = Frame.new((80, 24))
   draw(edit frame, state, :ansi256)
   expect Monitor.xterm.washed_out(frame) == []
+  expect left_to_theme(frame) == []
 }
 
 test "every word and number stands out from its background, over a whole term" {
