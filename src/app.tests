@@ -1,6 +1,6 @@
 import ./player {
   down, left, read_chalked_notice, read_choice, read_card, right, screen_after, to_copy_room,
-  type_keys,
+  to_report_card, type_keys,
 }
 
 fn hand(state: App) -> List<Text> { state.cards().map(sheet => sheet.title) }
@@ -100,4 +100,26 @@ test "the report card stays up until the player starts another term or quits" {
   while state.game.phase is not :over { _ = type_keys(edit state, "ny") }
   expect type_keys(edit state, "\r ny").contains("REPORT CARD")
   expect type_keys(edit state, "a").contains("Week 1 of 8") and state.game.seed == 2
+}
+
+test "a capital does nothing, except that Y answers a question" {
+  var state = App.new(7)
+  monday = type_keys(edit state, "")
+  for key in ["N", "Q", "I"] { expect type_keys(edit state, key) == monday }
+  expect type_keys(edit state, "nY").contains("Week 1 of 8 · Wednesday")
+
+  room = type_keys(edit state, "nyny")
+  expect room.contains("The copy room")
+  for key in ["C", "R", "B", "S", "U"] { expect type_keys(edit state, key) == room }
+}
+
+test "at the report card, a and q only close a page that's open" {
+  var state = App.new(7)
+  report = type_keys(edit state, to_report_card)
+  notices = type_keys(edit state, "i")
+  expect Notice.all.all(it => notices.contains(it.title))
+  expect ["(on offer)", "(taken)", "(this week)"].all(mark => not notices.contains(mark))
+  expect type_keys(edit state, "a") == report and state.game.seed == 7
+  expect type_keys(edit state, "?").contains("How to play")
+  expect type_keys(edit state, "q") == report and not state.has_quit
 }

@@ -1,8 +1,8 @@
 import random
 import ./effect { Effect }
 import ./player {
-  number, pick_card, read_chalked_notice, read_desk, take_turn, text_at, to_copy_room, type_keys,
-  words_at,
+  number, pick_card, read_chalked_notice, read_desk, right, take_turn, text_at, to_copy_room,
+  type_keys, words_at,
 }
 import ./samples { card_of, lines_of }
 import ./term
@@ -309,4 +309,28 @@ test "a lesson that's over says why, and where Enter leads" {
     next_stage(:friday, 8, none),
   ] == ["on to Friday", "to the copy room", "open your report card"]
   expect next_stage(:monday, 2, :school_trip) == "on to Friday"
+}
+
+test "Space plays a card, and after the bell n moves on without asking" {
+  var state = App.new(7)
+  expect type_keys(edit state, "").contains("Volcano Model takes a period")
+  expect type_keys(edit state, " ").contains("Class Play takes a period")
+  bell = type_keys(edit state, " ")
+  expect bell.contains("The bell rings!") and read_numbers(bell) == [1, 0, 5, 0, 3, 8]
+  next = type_keys(edit state, "n")
+  expect next.contains("Week 1 of 8 · Wednesday") and read_numbers(next) == [1, 0, 5, 3, 2, 8]
+}
+
+test "a blank sheet can be played, and only takes its period" {
+  var state = App.new(7)
+  to_friday = "{to_copy_room}{"c{right}".repeat(4)}n{"ny".repeat(2)}"
+  before = type_keys(edit state, "{to_friday}{right}")
+  expect read_desk(before, 8).cards[1] == Card { title: "Spelling Bee", lines: [], generation: 4 }
+  expect before.contains("Week 2 of 8 · Friday")
+  expect forecast_lines(before) == ["The class stares at a blank sheet."]
+
+  after = type_keys(edit state, "\r")
+  desk = read_desk(after, 8)
+  expect read_numbers(after) == [0, 0, 0, 2, 0, 8]
+  expect desk.cards.size == 4 and desk.selected == 1 and desk.cards[1].title == "Times Tables"
 }

@@ -100,6 +100,17 @@ fn term_7() -> App {
   state
 }
 
+test "Up wraps around to the last line, which can be retraced to ink 5 and no further" {
+  var state = term_7()
+  desk = read_desk(type_keys(edit state, up), 5)
+  expect desk.pen == 3 and desk.cards[0].lines[3] == card.Line { effect: :marking, ink: 2 }
+  darkest = type_keys(edit state, "rrr")
+  expect read_desk(darkest, 5).cards[0].lines[3].ink == 5
+  expect darkest.contains("The copy loses Noise +1")
+  refused = type_keys(edit state, "r")
+  expect refused.contains("That line is as dark as it gets.") and refused.contains("Prep left 5")
+}
+
 // Pages along the whole deck and back to the selected card, which puts the pen on its top line.
 fn read_deck(edit state: App) -> List<Card> {
   size = state.game.deck.size

@@ -278,6 +278,13 @@ test "after another term, the line has that term's number" {
     == (0, "That was term no. 8. Start it again with --seed 8.\n")
 }
 
+test "the term after the largest number is term 0" {
+  run_as_written()
+  Env.arguments = ["--seed", "18446744073709551615"]
+  expect leave_by(" {to_report_card}aqy")
+    == (0, "That was term no. 0. Start it again with --seed 0.\n")
+}
+
 test "q at the report card prints the line without asking" {
   run_as_written()
   Env.arguments = ["--seed", "7"]

@@ -1,6 +1,8 @@
 import ./app { App }
 import ./balance { Strategy }
-import ./player { read_card, read_choice, right, text_at, to_report_card, type_keys, words_at }
+import ./player {
+  read_card, read_choice, right, text_at, to_copy_room, to_report_card, type_keys, words_at,
+}
 
 // Each grade's letter, with the fewest stars that earn it out of 24 and out of 8, and its picture.
 table Mark | letter: Str | of_24: Int | of_8: Int | remark_starts: Str | picture: Str {
@@ -158,4 +160,17 @@ test "if no card teaches, there's no best worksheet" {
 test "with no jobs done, term 7's best worksheet is Weather Chart" {
   var state = App.new(7)
   expect_best_is_original(type_keys(edit state, to_report_card), "Weather Chart")
+}
+
+// The copy teaches 4 with one drawback, and Volcano Model 5 with two.
+test "a tie for the best worksheet goes by the deck as it would stand unsorted" {
+  var state = App.new(7)
+  binned = type_keys(edit state, "{to_copy_room}c{player.left}b")
+  expect binned.contains("Weather Chart goes in the bin.")
+  _ = type_keys(edit state, "s")
+  sorted = state.cards()
+  expect sorted[4].title == "Volcano Model"
+  expect sorted[8].title == "Spelling Bee" and sorted[8].generation == 1
+  expect report.best_worksheet(sorted) == sorted[4]
+  expect read_card(type_keys(edit state, to_report_card), 62, 4) == sorted[8]
 }
