@@ -10,31 +10,19 @@ import ./effect { Subject }
 import ./goals { Week, weeks_in_term }
 import ./lesson { Day, Lesson }
 import ./notice { Notice }
-import ./paint
+import ./paint { Writing, chalk, setback, yellow_chalk }
 
-const setback = Style { color: :numbered(255), background: :numbered(124), bold: true }
 const forecast_row = 16
-
-// The only green among 16 colors is too light for chalk, so there the board is black.
-fn white_chalk(palette: ColorSupport) -> Style {
-  Style {
-    color: :numbered(255),
-    background: if palette is :ansi16 { :black } else { :numbered(22) },
-  }
-}
-
-fn yellow(chalk: Style) -> Style { Style { ..chalk, color: :numbered(227), bold: true } }
 
 pub fn draw(edit frame: Frame, state: App, day: Day, current: Lesson, palette: ColorSupport) {
   proved require state.game.phase is :teaching(..)
   proved require current.hand.is_empty() or state.selected < current.hand.size
 
-  chalk = white_chalk(palette)
   week = state.game.weeks.size + 1
   paint.header(edit frame, "Week {week} of {weeks_in_term} · {day.title} · ★ {state.game.stars()}")
   if current.is_over() {
-    chalkboard(edit frame, chalk, state.game.goal(), current.board, current.board)
-    chalk_notice(edit frame, chalk, current.board.notice, changes_card: false)
+    writing = chalkboard(state.game.goal(), current.board, current.board, changes_card: false)
+    paint.chalkboard(edit frame, writing, palette)
     paint.card_row(edit frame, 8, current.hand, state.selected)
     reason = if current.board.periods == 0 { "The bell rings!" } else { "Your hand is empty." }
     frame.put(2, forecast_row + 1, reason, paint.accent)
@@ -45,8 +33,10 @@ pub fn draw(edit frame: Frame, state: App, day: Day, current: Lesson, palette: C
 
   chosen = current.hand[state.selected]
   opening = current.opening_board()
-  chalkboard(edit frame, chalk, state.game.goal(), current.board, opening.after_card(chosen.lines))
-  chalk_notice(edit frame, chalk, opening.notice, is_changed_by_notice(chosen, opening))
+  then = opening.after_card(chosen.lines)
+  writing =
+    chalkboard(state.game.goal(), current.board, then, is_changed_by_notice(chosen, opening))
+  paint.chalkboard(edit frame, writing, palette)
   paint.card_row(edit frame, 8, current.hand, state.selected)
   forecast(edit frame, chosen.title, board.resolve(chosen.lines, opening))
   paint.key_help(edit frame, [
@@ -67,33 +57,47 @@ fn next_stage(day: Day, week: Int, notice: Notice?) -> Text {
   }
 }
 
-// `then` is the board as the selected card would leave it.
-fn chalkboard(edit frame: Frame, chalk: Style, goal: BySubject, now: Board, then: Board) {
-  paint.fill(edit frame, 0, 2, paint.page_columns, 5, chalk)
-  frame.put(2, 2, "To teach by Friday", Style { ..chalk, underline: true })
+// Returns what's written on the chalkboard. `then` is the board as the selected card would leave
+// it, and `changes_card` is whether the week's notice makes a difference to that.
+fn chalkboard(goal: BySubject, now: Board, then: Board, changes_card: Bool) -> List<Writing> {
+  var writing = List<Writing>()
+  write(edit writing, 2, 2, "To teach by Friday", Style { ..chalk, underline: true })
+  if now.notice is some(taken) { chalk_notice(edit writing, taken, changes_card) }
   week = Week { goal, taught: now.taught }
   for at, subject in Subject.all {
     row = 3 + at
-    frame.put(2, row, subject.title, chalk)
-    bar(edit frame, chalk, row, goal[at], now.taught[at], then.taught[at])
-    frame.put(35, row, "{"{now.taught[at]}".pad_start(2)}/{goal[at]}", chalk)
-    if week.has_star(subject) { frame.put(42, row, "★", yellow(chalk)) }
-    change(edit frame, chalk, 44, row, then.taught[at] - now.taught[at], is_more_better: true)
+    write(edit writing, 2, row, subject.title)
+    bar(edit writing, row, goal[at], now.taught[at], then.taught[at])
+    write(edit writing, 35, row, "{"{now.taught[at]}".pad_start(2)}/{goal[at]}")
+    if week.has_star(subject) { write(edit writing, 42, row, "★", yellow_chalk) }
+    change(edit writing, 44, row, then.taught[at] - now.taught[at], is_more_better: true)
   }
 
-  frame.put(56, 3, "Periods left {now.periods}", chalk)
-  change(edit frame, chalk, 73, 3, then.periods - now.periods, is_more_better: true)
-  frame.put(56, 4, "Noise        {now.noise}", if now.noise > 0 { setback } else { chalk })
-  change(edit frame, chalk, 73, 4, then.noise - now.noise, is_more_better: false)
-  frame.put(56, 5, "Prep         {now.prep}", chalk)
-  change(edit frame, chalk, 73, 5, then.prep - now.prep, is_more_better: true)
-  frame.put(0, 6, "▄".repeat(paint.page_columns), Style { ..chalk, color: :numbered(137) })
+  write(edit writing, 56, 3, "Periods left {now.periods}")
+  change(edit writing, 73, 3, then.periods - now.periods, is_more_better: true)
+  noise_style = if now.noise > 0 { setback } else { chalk }
+  write(edit writing, 56, 4, "Noise        {now.noise}", noise_style)
+  change(edit writing, 73, 4, then.noise - now.noise, is_more_better: false)
+  write(edit writing, 56, 5, "Prep         {now.prep}")
+  change(edit writing, 73, 5, then.prep - now.prep, is_more_better: true)
+  writing
 }
 
-fn chalk_notice(edit frame: Frame, chalk: Style, notice: Notice?, changes_card: Bool) {
-  taken = notice else return
-  frame.put(28, 2, "Notice: {taken.title}", Style { ..chalk, bold: true })
-  if changes_card { frame.append(", which changes this card", chalk) }
+fn write(
+  edit writing: List<Writing>,
+  column: Int,
+  row: Int,
+  take text: Text,
+  style: Style = chalk,
+) {
+  writing.push(Writing { column, row, text, style })
+}
+
+fn chalk_notice(edit writing: List<Writing>, taken: Notice, changes_card: Bool) {
+  heading = "Notice: {taken.title}"
+  end = 28 + heading.char_count()
+  write(edit writing, 28, 2, heading, Style { ..chalk, bold: true })
+  if changes_card { write(edit writing, end, 2, ", which changes this card") }
 }
 
 fn is_changed_by_notice(sheet: Card, opening: Board) -> Bool {
@@ -102,23 +106,23 @@ fn is_changed_by_notice(sheet: Card, opening: Board) -> Bool {
 }
 
 // A bar has a cell for each point of its goal. What the card would add or wipe out is shaded.
-fn bar(edit frame: Frame, chalk: Style, row: Int, goal: Size, now: Size, then: Size) {
+fn bar(edit writing: List<Writing>, row: Int, goal: Size, now: Size, then: Size) {
   for point in 0..goal {
     (mark, style) = match (point < now, point < then) {
       (true, true) => ("█", chalk)
-      (false, true) => ("▒", yellow(chalk))
+      (false, true) => ("▒", yellow_chalk)
       (true, false) => ("▒", setback)
       (false, false) => ("·", chalk)
     }
 
-    frame.put(10 + point, row, mark, style)
+    write(edit writing, 10 + point, row, mark, style)
   }
 }
 
-fn change(edit frame: Frame, chalk: Style, column: Int, row: Int, by: Int, is_more_better: Bool) {
+fn change(edit writing: List<Writing>, column: Int, row: Int, by: Int, is_more_better: Bool) {
   if by == 0 { return }
-  style = if (by > 0) == is_more_better { yellow(chalk) } else { setback }
-  frame.put(column, row, signed(by), style)
+  style = if (by > 0) == is_more_better { yellow_chalk } else { setback }
+  write(edit writing, column, row, signed(by), style)
 }
 
 fn signed(by: Int) -> Text {

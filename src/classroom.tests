@@ -25,15 +25,16 @@ test "the forecast goes down the card line by line" {
   ]
 }
 
-test "the chalkboard shows each goal, and what the card would do to it" {
+// Draws the chalkboard of a week that's under way, for a card that would leave `then`.
+fn chalkboard_promising(then: Board) -> Frame {
   var frame = Frame.new((80, 24))
   now = Board { taught: [4, 2, 3], periods: 2, prep: 6 }
-  chalkboard(edit frame, white_chalk(:ansi256), [4, 6, 8], now, Board {
-    taught: [4, 5, 1],
-    noise: 1,
-    prep: 6,
-  })
+  paint.chalkboard(edit frame, chalkboard([4, 6, 8], now, then, changes_card: false), :ansi256)
+  frame
+}
 
+test "the chalkboard shows each goal, and what the card would do to it" {
+  frame = chalkboard_promising(Board { taught: [4, 5, 1], noise: 1, prep: 6 })
   expect frame.text().lines()[3..6].map(line => line.words().list().join(" ")) == [
     "Reading ████ 4/4 ★ Periods left 2 -2",
     "Sums ██▒▒▒· 2/6 +3 Noise 0 +1",
@@ -42,16 +43,9 @@ test "the chalkboard shows each goal, and what the card would do to it" {
 }
 
 test "the chalkboard picks out gains in yellow, and losses in red" {
-  var frame = Frame.new((80, 24))
-  now = Board { taught: [4, 2, 3], periods: 2, prep: 6 }
-  chalkboard(edit frame, white_chalk(:ansi256), [4, 6, 8], now, Board {
-    taught: [4, 5, 1],
-    noise: 1,
-    prep: 7,
-  })
-
+  frame = chalkboard_promising(Board { taught: [4, 5, 1], noise: 1, prep: 7 })
   runs = frame.runs().flat_map(row => row.map(run => run))
-  gains = runs.filter(run => run.style == yellow(white_chalk(:ansi256))).map(run => run.text)
+  gains = runs.filter(run => run.style == yellow_chalk).map(run => run.text)
   losses = runs.filter(run => run.style == setback).map(run => run.text)
   expect gains == ["★", "▒▒▒", "+3", "+1"]
   expect losses == ["-2", "+1", "▒▒", "-2"]

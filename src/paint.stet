@@ -1,7 +1,8 @@
-// The colors, and the drawing that the screens share. Nothing is told by color alone, and the
-// colors are ones that stay readable when they're rounded to xterm's 16.
+// All of the colors, and the drawing that the screens share. Nothing is told by color alone, and
+// the colors are ones that stay readable when they're rounded to xterm's 16.
 must only panic explicitly
 
+import colors { ColorSupport }
 import extra/tui { Color, Frame, Run, Style }
 import ./card { Card, Ink, Line }
 
@@ -26,6 +27,13 @@ pub const gold = Style { color: :numbered(221), background: desk, bold: true }
 const banner = Style { color: :numbered(231), background: :numbered(55) }
 pub const paper = Style { color: :numbered(54), background: :numbered(231) }
 pub const red_pen = Style { ..paper, color: :numbered(160), bold: true }
+pub const star_sticker = Style { ..paper, color: :numbered(166), bold: true }
+
+const board_green: Color = :numbered(22)
+pub const chalk = Style { color: :numbered(255), background: board_green }
+pub const yellow_chalk = Style { ..chalk, color: :numbered(227), bold: true }
+pub const setback = Style { ..chalk, background: :numbered(124), bold: true }
+const ledge = Style { ..chalk, color: :numbered(137) }
 
 table Shade | style: Style                                        | gauge: Str {
   faintest  | Style { ..paper, color: :numbered(140) }            | "▁"
@@ -59,6 +67,23 @@ pub fn key_help(edit frame: Frame, keys: [(Str, Str)]) {
     Run { text: " {action}  ", style: quiet },
   ])
   frame.put_row(1, page_rows - 1, runs)
+}
+
+// Something that's written on the chalkboard, and its place on the page.
+pub data Writing { column: Int, row: Int, text: Text, style: Style }
+
+pub fn chalkboard(edit frame: Frame, writing: [Writing], palette: ColorSupport) {
+  fill(edit frame, 0, 2, page_columns, 4, on_board(chalk, palette))
+  frame.put(0, 6, "▄".repeat(page_columns), on_board(ledge, palette))
+  for it in writing {
+    frame.put(it.column, it.row, it.text, on_board(it.style, palette))
+  }
+}
+
+// The only green among 16 colors is too light for chalk, so there the board is black.
+fn on_board(style: Style, palette: ColorSupport) -> Style {
+  is_too_light = palette is :ansi16 and style.background == board_green
+  if is_too_light { Style { ..style, background: :black } } else { style }
 }
 
 pub fn card(edit frame: Frame, column: Column, row: Row, sheet: Card, is_selected: Bool = false) {

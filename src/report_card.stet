@@ -4,7 +4,7 @@ must only panic explicitly
 import extra/tui { Frame, Style }
 import ./effect { Subject }
 import ./goals { Week }
-import ./paint { paper, red_pen }
+import ./paint { paper, red_pen, star_sticker }
 import ./report { Grade }
 import ./term { Term }
 import ./worksheets
@@ -12,7 +12,6 @@ import ./worksheets
 const left = 2
 const margin = left + 3
 const heading = Style { ..paper, bold: true }
-const star = Style { ..paper, color: :numbered(166), bold: true }
 
 table large_letter(mark: Grade) -> [Str; 3] {
   :a_plus => ["▄▀▀▄  ▄ ", "█▄▄█ ▀█▀", "█  █    "]
@@ -67,7 +66,8 @@ fn star_chart(edit frame: Frame, weeks: [Week]) {
     row = 7 + down
     frame.put(margin, row, subject.title, heading)
     for at, week in weeks {
-      frame.put(margin + 12 + 3 * at, row, if week.has_star(subject) { "★" } else { "·" }, star)
+      mark = if week.has_star(subject) { "★" } else { "·" }
+      frame.put(margin + 12 + 3 * at, row, mark, star_sticker)
     }
 
     frame.put(margin + 42, row, report.subject_grade(weeks, subject).letter, red_pen)

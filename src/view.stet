@@ -14,7 +14,7 @@ import ./staffroom
 
 const quarter_turn = 80ms
 
-pub fn show(edit state: App, palette: ColorSupport = :ansi256) {
+pub fn show(edit state: App, palette: ColorSupport) {
   ui.with_size((columns, rows) => {
     // A play can't be undone, so the game takes no keys while it's out of sight.
     if fits_page(columns, rows) { take_keys(edit state) }
