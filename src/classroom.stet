@@ -5,9 +5,8 @@ import colors { ColorSupport }
 import extra/tui { Frame, Style }
 import ./app { App }
 import ./board { Board, BySubject, Step }
-import ./card { Card }
 import ./effect { Subject }
-import ./goals { Week, weeks_in_term }
+import ./goals { earns_star, weeks_in_term }
 import ./lesson { Day, Lesson }
 import ./notice { Notice }
 import ./paint { Writing, chalk, setback, yellow_chalk }
@@ -20,33 +19,48 @@ pub fn draw(edit frame: Frame, state: App, day: Day, current: Lesson, palette: C
 
   week = state.game.weeks.size + 1
   paint.header(edit frame, "Week {week} of {weeks_in_term} · {day.title} · ★ {state.game.stars()}")
-  if current.is_over() {
-    writing = chalkboard(state.game.goal(), current.board, current.board, changes_card: false)
-    paint.chalkboard(edit frame, writing, palette)
-    paint.card_row(edit frame, 8, current.hand, state.selected)
-    reason = if current.board.periods == 0 { "The bell rings!" } else { "Your hand is empty." }
-    frame.put(2, forecast_row + 1, reason, paint.accent)
-    onward = next_stage(day, week, current.board.notice)
-    paint.key_help(edit frame, [("Enter", onward), ("i", "notices"), ("?", "help"), ("q", "quit")])
-    return
-  }
 
-  chosen = current.hand[state.selected]
-  opening = current.opening_board()
-  then = opening.after_card(chosen.lines)
-  writing =
-    chalkboard(state.game.goal(), current.board, then, is_changed_by_notice(chosen, opening))
+  play = next_play(current, state.selected)
+  then = play?.then else current.board
+  writing = chalkboard(state.game.goal(), current.board, then, play?.is_changed_by_notice == true)
   paint.chalkboard(edit frame, writing, palette)
   paint.card_row(edit frame, 8, current.hand, state.selected)
-  forecast(edit frame, chosen.title, board.resolve(chosen.lines, opening))
-  paint.key_help(edit frame, [
-    ("←→", "card"),
-    ("Enter", "play"),
-    ("n", "end lesson"),
-    ("i", "notices"),
-    ("?", "help"),
-    ("q", "quit"),
-  ])
+
+  if play is some(it) {
+    forecast(edit frame, it.title, it.steps)
+  } else {
+    reason = if current.board.periods == 0 { "The bell rings!" } else { "Your hand is empty." }
+    frame.put(2, forecast_row + 1, reason, paint.accent)
+  }
+
+  onward = next_stage(day, week, current.board.notice)
+  keys: List<(Str, Str)> = if play is none {
+    [("Enter", onward)]
+  } else {
+    [("←→", "card"), ("Enter", "play"), ("n", "end lesson")]
+  }
+
+  paint.key_help(edit frame, keys + [("i", "notices"), ("?", "help"), ("q", "quit")])
+}
+
+// What playing a card would do. `then` is the board that it would leave.
+data Play { title: Text, steps: List<Step>, then: Board, is_changed_by_notice: Bool }
+
+// Returns none once the lesson is over.
+fn next_play(current: Lesson, selected: Size) -> Play? {
+  proved require current.hand.is_empty() or selected < current.hand.size
+
+  if current.is_over() { return none }
+  sheet = current.hand[selected]
+  opening = current.opening_board()
+  then = opening.after_card(sheet.lines)
+  usual = Board { ..opening, notice: none }.after_card(sheet.lines)
+  Play {
+    title: sheet.title,
+    steps: board.resolve(sheet.lines, opening),
+    then,
+    is_changed_by_notice: Board { ..then, notice: none } != usual,
+  }
 }
 
 fn next_stage(day: Day, week: Int, notice: Notice?) -> Text {
@@ -63,13 +77,12 @@ fn chalkboard(goal: BySubject, now: Board, then: Board, changes_card: Bool) -> L
   var writing = List<Writing>()
   write(edit writing, 2, 2, "To teach by Friday", Style { ..chalk, underline: true })
   if now.notice is some(taken) { chalk_notice(edit writing, taken, changes_card) }
-  week = Week { goal, taught: now.taught }
   for at, subject in Subject.all {
     row = 3 + at
     write(edit writing, 2, row, subject.title)
     bar(edit writing, row, goal[at], now.taught[at], then.taught[at])
     write(edit writing, 35, row, "{"{now.taught[at]}".pad_start(2)}/{goal[at]}")
-    if week.has_star(subject) { write(edit writing, 42, row, "★", yellow_chalk) }
+    if earns_star(now.taught[at], goal[at]) { write(edit writing, 42, row, "★", yellow_chalk) }
     change(edit writing, 44, row, then.taught[at] - now.taught[at], is_more_better: true)
   }
 
@@ -83,13 +96,7 @@ fn chalkboard(goal: BySubject, now: Board, then: Board, changes_card: Bool) -> L
   writing
 }
 
-fn write(
-  edit writing: List<Writing>,
-  column: Int,
-  row: Int,
-  take text: Text,
-  style: Style = chalk,
-) {
+fn write(edit writing: List<Writing>, column: Int, row: Int, text: Str, style: Style = chalk) {
   writing.push(Writing { column, row, text, style })
 }
 
@@ -98,11 +105,6 @@ fn chalk_notice(edit writing: List<Writing>, taken: Notice, changes_card: Bool) 
   end = 28 + heading.char_count()
   write(edit writing, 28, 2, heading, Style { ..chalk, bold: true })
   if changes_card { write(edit writing, end, 2, ", which changes this card") }
-}
-
-fn is_changed_by_notice(sheet: Card, opening: Board) -> Bool {
-  usual = Board { ..opening, notice: none }.after_card(sheet.lines)
-  Board { ..opening.after_card(sheet.lines), notice: none } != usual
 }
 
 // A bar has a cell for each point of its goal. What the card would add or wipe out is shaded.

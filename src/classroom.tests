@@ -1,4 +1,5 @@
 import random
+import ./card { Card }
 import ./effect { Effect }
 import ./player {
   number, pick_card, read_chalked_notice, read_desk, right, take_turn, text_at, to_copy_room,

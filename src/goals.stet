@@ -38,11 +38,13 @@ pub fn under(notice: Notice?, usual: Usual) -> BySubject {
   [usual[0] + change, usual[1] + change, usual[2] + change]
 }
 
+pub fn earns_star(taught: Size, goal: Size) -> Bool { taught >= goal }
+
 // A week's goals as its notice changed them, and what was taught towards them.
 pub data Week { goal: BySubject, taught: BySubject, notice: Notice? = none }
 
 pub fn Week.has_star(self, subject: Subject) -> Bool {
-  @taught[Int(subject)] >= @goal[Int(subject)]
+  earns_star(@taught[Int(subject)], @goal[Int(subject)])
 }
 
 pub fn Week.stars(self) -> Size { Subject.all.count(subject => @has_star(subject)) }
