@@ -116,6 +116,8 @@ pub fn App.cards(self) -> List<Card> {
   if @game.phase is :teaching(_, current) { current.hand } else { @order.lay_out(@game.deck) }
 }
 
+// The size of `App.cards()`, without copying every card. It needs only the term, so it can also be
+// asked straight after a move, before the order and the selection have caught up.
 fn count_on_desk(game: Term) -> Size {
   if game.phase is :teaching(_, current) { current.hand.size } else { game.deck.size }
 }
@@ -168,6 +170,8 @@ pub fn App.press(edit self, key: Key) {
   }
 
   // The deck never sorts itself. Only s, undo, another term, a copy and a binning change the order.
+  // The arm for those last two is just `true` because the next claim covers them, by saying where
+  // each card ends up on the desk.
   claim match (old @prompt, old @game.phase, key) {
     (none, :copying(_), :char('s')) => @order == before.order.worst_first(before.game.deck)
     (none, :copying(_), :char('u')) if (old @undo_history).last() is some(earlier) =>
@@ -228,7 +232,7 @@ fn App.answer(edit self, prompt: Prompt, key: Key) {
 
 fn App.press_in_class(edit self, key: Key, is_over: Bool) {
   match key {
-    :enter | :char(' ') => if is_over { @move_on() } else { _ = @attempt(:play(@selected)) }
+    :enter | :char(' ') => if is_over { @move_on() } else { @play() }
     :char('n') => if is_over { @move_on() } else { @prompt = :confirm_moving_on }
     else => {}
   }
@@ -252,20 +256,38 @@ fn App.press_in_copy_room(edit self, key: Key, prep: Size) {
   }
 }
 
+fn App.play(edit self) {
+  if not attempt(edit @game, :play(@selected), edit @reply) { return }
+  @selected = nearest_card(@game, @selected)
+}
+
+// Does the job on the selected card, and all that follows from it.
 fn App.work(edit self, job: Job) {
   proved require @game.phase is :copying(_)
 
   place = @place_in_deck()
   title = copy @game.deck[place].title
   before = @snapshot()
-  if not @attempt(:work(job, place)) { return }
+  if not attempt(edit @game, :work(job, place), edit @reply) { return }
   @undo_history.push(before)
-  if job is :duplicate { @crank = crank_per_copy }
   match job {
     :retrace(_) => @reply = "You go over the line again, pressing hard."
-    :duplicate => @reply = "Ka-chunk! A cool, damp copy of {title} lands beside its parent."
-    :bin => @reply = "{title} goes in the bin."
+    :duplicate => {
+      @order.add_copy(@selected)
+      @crank = crank_per_copy
+      @reply = "Ka-chunk! A cool, damp copy of {title} lands beside its parent."
+    }
+    :bin => {
+      @order.bin(@selected)
+      (@selected, @line) = (nearest_card(@game, @selected), 0)
+      @reply = "{title} goes in the bin."
+    }
   }
+}
+
+// Where the selection goes once the card at `at` has left the desk, which may have been the last.
+fn nearest_card(game: Term, at: Size) -> Size {
+  if at > 0 and at == count_on_desk(game) { at - 1 } else { at }
 }
 
 fn App.sort(edit self) {
@@ -280,7 +302,8 @@ fn App.sort(edit self) {
 
 fn App.toggle(edit self, offered: Notice) {
   is_taken = @game.notice == offered
-  if not @attempt(:choose(if is_taken { none } else { offered })) { return }
+  move: Move = :choose(if is_taken { none } else { offered })
+  if not attempt(edit @game, move, edit @reply) { return }
   @reply = if is_taken {
     "You take down {offered.title}."
   } else {
@@ -322,25 +345,17 @@ fn App.step_card(edit self, by: Direction) {
 fn App.move_on(edit self) {
   @undo_history.clear()
   @select(0)
-  _ = @attempt(:next)
+  _ = attempt(edit @game, :next, edit @reply)
 }
 
-// Makes the move and returns true, or else says why it's refused.
-fn App.attempt(edit self, move: Move) -> Bool {
-  proved require move is not :next or (@undo_history.is_empty() and @selected == 0 and @line == 0)
-  proved require if move is :play(at) { at == @selected }
-  proved require if move is :work(_, at) { @game.phase is :copying(_) and at == @place_in_deck() }
-
-  @game.make(move) catch refusal {
-    @reply = refusal.message
+// Makes the move and returns true, or else puts why it's refused in `reply`. It takes just these
+// two fields, since a move can leave an App's order and selection out of date until the caller
+// mends them.
+fn attempt(edit game: Term, move: Move, edit reply: Text) -> Bool {
+  game.make(move) catch refusal {
+    reply = refusal.message
     return false
   }
 
-  if move is :work(:duplicate, _) { @order.add_copy(@selected) }
-  if move is :work(:bin, _) { @order.bin(@selected) }
-
-  // The last card in the row may have just left it.
-  if @selected > 0 and @selected == count_on_desk(@game) { @selected -= 1 }
-  if move is :work(:bin, _) { @line = 0 }
   true
 }
