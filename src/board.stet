@@ -1,7 +1,7 @@
 // How the class is doing, and how a card's lines change that.
 import ./card { Line }
 import ./effect { Effect, Subject }
-import ./notice { Notice }
+import ./notice { Notice, cuts_off, extra_teaching, ignores_noise_lines }
 
 // A number for each subject, in the order of `Subject.all`.
 pub type BySubject = [Size; 3]
@@ -24,18 +24,6 @@ pub data Step { effect: Effect, reach: Reach, before: Board, after: Board }
 
 // The rules stop every number on the board at 0.
 fn reduced(value: Int, by: Size) -> Size { max(value - by, 0) }
-
-pub table extra_teaching(notice: Notice?, subject: Subject) -> Int {
-  some(:school_trip) | :science => 2
-  some(:book_week)   | :reading => 2
-  some(:book_week)   | :sums    => -1
-  _                  | _        => 0
-}
-
-// Whether the notice skips the line at `at`, counting from 0 at the top of the card.
-pub fn Board.cuts_off(self, at: Int) -> Bool { @notice is some(:mock_exams) and at >= 2 }
-
-pub fn Board.ignores_noise_lines(self) -> Bool { @notice is some(:parents_evening) }
 
 pub spec fn is_no_worse(now: Board, was: Board) -> Bool {
   now.taught[0] >= was.taught[0]
@@ -78,7 +66,7 @@ fn Board.after_effect(self, effect: Effect) -> Board {
       next.taught[Int(subject)] += reduced(amount + extra_teaching(@notice, subject), @noise)
     :muddle(subject, amount) => next.taught[Int(subject)] = reduced(@taught[Int(subject)], amount)
     :hush(amount) => next.noise = reduced(@noise, amount)
-    :noise => if not @ignores_noise_lines() { next.noise += 1 }
+    :noise => if not ignores_noise_lines(@notice) { next.noise += 1 }
     :extra_period => next.periods += 1
     :overrun => next.periods = reduced(@periods, 1)
     :extra_prep => next.prep += 1
@@ -162,7 +150,7 @@ pub fn resolve(lines: [Line], start: Board) -> List<Step> {
       reach == reach_below(steps[at - 1].reach, steps[at - 1].effect, board.noise > 0)
     }
 
-    if start.cuts_off(at) { reach = :skipped }
+    if cuts_off(start.notice, at) { reach = :skipped }
     after = board.after_line(line.effect, reach)
     steps.push(Step { effect: line.effect, reach, before: board, after })
     board = after

@@ -7,9 +7,10 @@ import ./app { App }
 import ./board { Board, BySubject, Step }
 import ./effect { Subject }
 import ./goals { earns_star, weeks_in_term }
-import ./lesson { Day, Lesson }
-import ./notice { Notice }
+import ./lesson { Lesson }
+import ./notice { Notice, cuts_off, day_after_monday, extra_teaching, ignores_noise_lines }
 import ./paint { Writing, chalk, setback, yellow_chalk }
+import ./usual_week { Day }
 
 const forecast_row = 16
 
@@ -65,7 +66,7 @@ fn next_play(current: Lesson, selected: Size) -> Play? {
 
 fn next_stage(day: Day, week: Int, notice: Notice?) -> Text {
   match day {
-    :monday => "on to {lesson.day_after_monday(notice).title}"
+    :monday => "on to {day_after_monday(notice).title}"
     :wednesday => "on to Friday"
     :friday => if week == weeks_in_term { "open your report card" } else { "to the copy room" }
   }
@@ -160,7 +161,7 @@ fn forecast(edit frame: Frame, title: Str, steps: [Step]) {
 // What makes a teaching line teach more or less than it says.
 fn influences(was: Board, subject: Subject) -> Text {
   var text = ""
-  extra = board.extra_teaching(was.notice, subject)
+  extra = extra_teaching(was.notice, subject)
   if extra != 0 and was.notice is some(taken) { text.add(", {taken.title} {signed(extra)}") }
   if was.noise > 0 { text.add(", over a noise of {was.noise}") }
   text
@@ -170,7 +171,7 @@ fn influences(was: Board, subject: Subject) -> Text {
 fn outcome(step: Step, at: Size, is_last: Bool) -> Text {
   was = step.before
   now = step.after
-  if was.cuts_off(at) { return "never reached, as Mock Exams allow just two lines" }
+  if cuts_off(was.notice, at) { return "never reached, as Mock Exams allow just two lines" }
   if step.reach is :skipped { return "never reached" }
   match step.effect {
     :teach(subject, _) | :muddle(subject, _) => {
@@ -178,13 +179,14 @@ fn outcome(step: Step, at: Size, is_last: Bool) -> Text {
       "{subject.title} {was.taught[Int(subject)]} → {now.taught[Int(subject)]}{reason}"
     }
     :hush(_) => "noise {was.noise} → {now.noise}"
-    :noise if was.ignores_noise_lines() => "does nothing, thanks to Parents' Evening"
+    :noise if ignores_noise_lines(was.notice) => "does nothing, thanks to Parents' Evening"
     :noise => "noise {was.noise} → {now.noise}, which weakens all later teaching"
     :extra_period | :overrun => "periods left {was.periods} → {now.periods}"
     :extra_prep | :marking => "prep for the copy room {was.prep} → {now.prep}"
     :draw => "draw a card, if the pile has any left"
     :next_twice if is_last => "there's no line below it, so nothing happens"
-    :next_twice if was.cuts_off(at + 1) => "Mock Exams skip the next line, so nothing happens"
+    :next_twice if cuts_off(was.notice, at + 1) =>
+      "Mock Exams skip the next line, so nothing happens"
     :next_twice => "the next line happens twice"
     :stop => "the card stops here"
     :stop_if_noisy => if was.noise > 0 {

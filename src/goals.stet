@@ -2,7 +2,7 @@
 import random { Rng }
 import ./board { BySubject }
 import ./effect { Subject }
-import ./notice { Notice }
+import ./notice { Notice, goal_change }
 
 pub const weeks_in_term = 8
 
@@ -29,12 +29,7 @@ pub fn for_term(edit rng: Rng) -> [Usual; weeks_in_term] {
 }
 
 pub fn under(notice: Notice?, usual: Usual) -> BySubject {
-  change = match notice {
-    some(:chickenpox) => -3
-    some(:inspection) => 2
-    else => 0
-  }
-
+  change = goal_change(notice)
   [usual[0] + change, usual[1] + change, usual[2] + change]
 }
 

@@ -4,9 +4,9 @@ must only panic explicitly
 import extra/tui { Frame }
 import ./card { Card, Line }
 import ./goals { weeks_in_term }
-import ./lesson { hand_size, periods_per_lesson }
 import ./paint
-import ./term { cost, smallest_deck, weekly_prep }
+import ./term { cost, smallest_deck }
+import ./usual_week { hand_size, periods_per_lesson, weekly_prep }
 
 const example = Card {
   title: "For example",

@@ -2,33 +2,9 @@
 import random { Rng }
 import ./board { Board }
 import ./card { Card }
-import ./notice { Notice }
+import ./notice { added_noise, cards_dealt, periods }
 import ./refusal { Refusal }
-
-pub const hand_size = 5
-pub const periods_per_lesson = 3
-
-pub table Day | title: Str {
-  monday      | "Monday"
-  wednesday   | "Wednesday"
-  friday      | "Friday"
-}
-
-pub fn day_after_monday(notice: Notice?) -> Day {
-  if notice is some(:school_trip) { :friday } else { :wednesday }
-}
-
-table periods(notice: Notice?, day: Day) -> Size {
-  some(:school_trip | :wet_play) | _       => 5
-  some(:parents_evening)         | :friday => 2
-  _                              | _       => periods_per_lesson
-}
-
-table cards_dealt(notice: Notice?) -> Size {
-  some(:chickenpox)      => 3
-  some(:student_teacher) => 7
-  _                      => hand_size
-}
+import ./usual_week { Day }
 
 // A card that's been played is in neither the hand nor the pile, so a lesson can't go on forever.
 pub type Lesson { pub readonly board: Board, pub readonly hand: List<Card>, pile: List<Card> }
@@ -43,7 +19,7 @@ pub fn Lesson.new(deck: [Card], board: Board, day: Day, edit rng: Rng) -> Lesson
   var pile = copy deck
   rng.shuffle(edit pile)
   hand = pile.split_off(pile.size - min(cards_dealt(board.notice), pile.size))
-  noise = if board.notice is some(:wet_play) { board.noise + 1 } else { board.noise }
+  noise = board.noise + added_noise(board.notice)
   Lesson { board: Board { ..board, noise, periods: periods(board.notice, day) }, hand, pile }
 }
 
@@ -62,7 +38,7 @@ pub spec fn Lesson.is_dealt_from(self, deck: [Card]) -> Bool {
 // Five cards are in the hand, the rest of the deck is in the pile, and there are three periods,
 // unless the week's notice says otherwise.
 pub spec fn Lesson.starts(self, deck: [Card], board: Board, day: Day) -> Bool {
-  (cards, length, added_noise) = match board.notice {
+  (cards, length, more_noise) = match board.notice {
     some(:school_trip) => (5, 5, 0)
     some(:wet_play) => (5, 5, 1)
     some(:parents_evening) if day is :friday => (5, 2, 0)
@@ -75,7 +51,7 @@ pub spec fn Lesson.starts(self, deck: [Card], board: Board, day: Day) -> Bool {
     and @cards_left() == deck.size
     and every sheet: Card { @unplayed(sheet) == deck.count_of(sheet) }
     and @board.periods == length
-    and @board.noise == board.noise + added_noise
+    and @board.noise == board.noise + more_noise
     and @board == Board { ..board, periods: @board.periods, noise: @board.noise }
 }
 

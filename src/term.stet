@@ -3,13 +3,13 @@ import random { Rng }
 import ./board { Board, BySubject }
 import ./card { Card, is_retraced }
 import ./goals { Usual, Week, weeks_in_term }
-import ./lesson { Day, Lesson }
-import ./notice { Notice }
+import ./lesson { Lesson }
+import ./notice { Notice, day_after_monday, starting_prep }
 import ./offers { Offer }
 import ./refusal { Refusal }
+import ./usual_week { Day }
 import ./worksheets
 
-pub const weekly_prep = 8
 pub const smallest_deck = 10
 
 pub type Phase = teaching(Day, Lesson) | copying(prep: Size) | over
@@ -67,12 +67,6 @@ pub fn Term.new(seed: u64) -> Term {
   term_goals = goals.for_term(edit rng)
   phase = monday(deck, none, edit rng)
   Term { seed, deck, weeks: [], phase, notice: none, goals: term_goals, rng }
-}
-
-table starting_prep(notice: Notice?) -> Size {
-  some(:student_teacher) => 6
-  some(:inspection)      => 12
-  _                      => weekly_prep
 }
 
 fn monday(deck: [Card], notice: Notice?, edit rng: Rng) -> Phase {
@@ -278,7 +272,7 @@ fn Term.choose(edit self, wanted: Notice?) {
 
 fn Term.move_on(edit self) {
   match @phase {
-    :teaching(:monday, ended) => @start_lesson(lesson.day_after_monday(@notice), ended.board)
+    :teaching(:monday, ended) => @start_lesson(day_after_monday(@notice), ended.board)
     :teaching(:wednesday, ended) => @start_lesson(:friday, ended.board)
     :teaching(:friday, ended) => @end_week(ended.board)
     :copying(_) => @phase = monday(@deck, @notice, edit @rng)
