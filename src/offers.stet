@@ -7,6 +7,10 @@ pub type Offer = [Notice; 2]
 
 // Week 1 has no copy room before it.
 pub const first_week = 2
+const offers_in_term = weeks_in_term - first_week + 1
+
+// The claims below share these names with the code, so this one says what they have to be.
+claim first_week == 2 and weeks_in_term == 8 and offers_in_term == 7
 
 // The deals come from stream 0. If the offers drew on it too, they'd change every term's deals.
 const offer_stream = 1
@@ -17,19 +21,20 @@ const for_the_copy_room: List<Notice> = [:student_teacher, :inspection]
 // Returns the notices that are offered for a week, counting from 1.
 pub fn for_week(seed: u64, week: Int) -> Offer {
   require first_week <= week <= weeks_in_term
-  claim result == for_term(seed)[week - 2]
+  claim result == for_term(seed)[week - first_week]
 
   for_term(seed)[week - first_week]
 }
 
-fn for_term(seed: u64) -> [Offer; weeks_in_term - 1] {
+fn for_term(seed: u64) -> [Offer; offers_in_term] {
   claim every offer in result { offer[0] != offer[1] }
-  claim every at in 1..7 { are_apart(result[at - 1], result[at]) }
+  claim every at in 1..offers_in_term { are_apart(result[at - 1], result[at]) }
   claim every wanted: Notice {
     any offer in result { offer.has(wanted) }
   }
 
-  claim not result[6].has(:student_teacher) and not result[6].has(:inspection)
+  claim not result[weeks_in_term - first_week].has(:student_teacher)
+    and not result[weeks_in_term - first_week].has(:inspection)
 
   // The first four offers go through all eight notices.
   var rng = random.stream(seed, offer_stream)
