@@ -10,6 +10,8 @@ pub data Line { effect: Effect, ink: Ink }
 // `lines` runs from the top of the card down. An original is generation 0.
 pub data Card { title: Text, lines: List<Line>, generation: Size = 0 }
 
+pub fn Card.drawbacks(self) -> Size { @lines.count(line => line.effect.is_drawback()) }
+
 // No line is fainter than the one at `at`, and every line below it is darker.
 pub spec fn is_faintest(lines: [Line], at: Int) -> Bool {
   0 <= at < lines.size

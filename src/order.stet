@@ -47,9 +47,7 @@ pub fn Order.worst_first(self, deck: [Card]) -> Order {
   Order { places: @places.sorted_by(place => rank(deck[place])) }
 }
 
-fn rank(sheet: Card) -> (Bool, Int) {
-  (not sheet.lines.is_empty(), -sheet.lines.count(line => line.effect.is_drawback()))
-}
+fn rank(sheet: Card) -> (Bool, Int) { (not sheet.lines.is_empty(), -sheet.drawbacks()) }
 
 // A copy lands just after its parent, both here and in the deck. `at` counts from the left.
 pub fn Order.add_copy(edit self, at: Size) {

@@ -56,39 +56,39 @@ pub fn overall_grade(weeks: [Week]) -> Grade {
   grade(Subject.all.sum(subject => subject_stars(weeks, subject)), Subject.all.size * weeks.size)
 }
 
-pub fn drawbacks(deck: [Card]) -> Int {
-  deck.sum(sheet => sheet.lines.count(line => line.effect.is_drawback()))
-}
+pub fn total_drawbacks(deck: [Card]) -> Int { deck.sum(sheet => sheet.drawbacks()) }
+
+// The spec_ functions are the rule, which only claims use. `teaching` and `merit` are the code.
 
 // What a card leaves taught in a quiet class, with nothing taught before it and no notice.
-spec fn teaching(sheet: Card) -> Int {
+spec fn spec_teaching(sheet: Card) -> Int {
   taught = Board { taught: [0, 0, 0], noise: 0, notice: none }.after_card(sheet.lines).taught
   taught[0] + taught[1] + taught[2]
 }
 
-spec fn merit(sheet: Card) -> Int {
-  teaching(sheet) - sheet.lines.count(line => line.effect.is_drawback())
+spec fn spec_merit(sheet: Card) -> Int {
+  spec_teaching(sheet) - sheet.lines.count(line => line.effect.is_drawback())
 }
 
-fn taught_by(sheet: Card) -> Int {
-  claim result == teaching(sheet)
+fn teaching(sheet: Card) -> Int {
+  claim result == spec_teaching(sheet)
 
   Board {}.after_card(sheet.lines).taught.sum()
 }
 
-fn score(sheet: Card) -> Int {
-  claim result == merit(sheet)
+fn merit(sheet: Card) -> Int {
+  claim result == spec_merit(sheet)
 
-  taught_by(sheet) - drawbacks([sheet])
+  teaching(sheet) - sheet.drawbacks()
 }
 
 // Of the cards that teach something, the one that teaches most, less a point for each drawback.
 pub fn best_worksheet(deck: [Card]) -> Card? {
   // It's a card of the deck that teaches something, and there is one whenever the deck has such a
   // card.
-  claim if result is some(best) { deck.has(best) and teaching(best) > 0 }
+  claim if result is some(best) { deck.has(best) and spec_teaching(best) > 0 }
   claim if result is none {
-    every sheet in deck { teaching(sheet) == 0 }
+    every sheet in deck { spec_teaching(sheet) == 0 }
   }
 
   // A blank sheet is never praised.
@@ -97,16 +97,18 @@ pub fn best_worksheet(deck: [Card]) -> Card? {
   // No card that teaches has more merit.
   claim if result is some(best) {
     every sheet in deck {
-      if teaching(sheet) > 0 { merit(sheet) <= merit(best) }
+      if spec_teaching(sheet) > 0 { spec_merit(sheet) <= spec_merit(best) }
     }
   }
 
   // A tie goes to the card that comes first.
   claim if result is some(best) {
     every at, sheet in deck {
-      if teaching(sheet) > 0 and merit(sheet) == merit(best) { deck[..at + 1].has(best) }
+      if spec_teaching(sheet) > 0 and spec_merit(sheet) == spec_merit(best) {
+        deck[..at + 1].has(best)
+      }
     }
   }
 
-  deck.filter(sheet => taught_by(sheet) > 0).max_by(sheet => score(sheet))
+  deck.filter(sheet => teaching(sheet) > 0).max_by(sheet => merit(sheet))
 }

@@ -26,7 +26,7 @@ test "the best worksheet teaches most, less a point for each drawback" {
     card_of("Blank", []),
   ]
   expect best_worksheet(deck)?.title == "Best"
-  expect drawbacks(deck) == 3
+  expect total_drawbacks(deck) == 3
 }
 
 test "a card whose teaching is skipped, drowned or undone isn't the best, and a tie goes to the first" {

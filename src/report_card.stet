@@ -39,12 +39,9 @@ pub fn draw(edit frame: Frame, game: Term) {
     "Copies      {game.deck.count(sheet => sheet.generation > 0)} of {game.deck.size} cards",
     paper,
   )
-  frame.put(
-    margin,
-    14,
-    "Drawbacks   {report.drawbacks(game.deck)}, from {report.drawbacks(worksheets.originals)} at the start",
-    paper,
-  )
+  drawbacks = report.total_drawbacks(game.deck)
+  at_start = report.total_drawbacks(worksheets.originals)
+  frame.put(margin, 14, "Drawbacks   {drawbacks}, from {at_start} at the start", paper)
   verdict(edit frame, game.weeks)
 
   if report.best_worksheet(game.deck) is some(best) {
