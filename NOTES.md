@@ -24,33 +24,26 @@ None.
 11. The number that's printed when I leave starts the term that I was in.
 
 ## Other rules
-These are the rules of a week with no notice. README.md says what each notice changes.
-- The term has 8 weeks of 3 lessons. Each week has a goal in Reading, Sums and Science, and the goals
-  rise. Each one that's met on Friday earns a star, and a surplus counts for nothing. A missed goal
-  only costs its star, so nobody loses early.
-- Each lesson shuffles the whole deck, deals 5 cards and has 3 periods. A card's period is spent
-  before its first line, and no card is played twice in a lesson. A lesson may be ended early.
-- Each point of noise takes 1 off every teaching line. Noise drops by 1 between lessons, and each week
-  starts quiet.
+README.md has the main rules, and says what each notice changes.
+- The goals rise from week to week, and a surplus counts for nothing. A missed goal only costs its star,
+  so nobody loses early.
+- Each lesson shuffles the whole deck afresh, and each week starts quiet, with nothing taught.
 - Nothing on the board goes below 0, so a loss costs nothing when there's nothing to lose.
 - "Next twice" doubles the line just below it. "Stop here" skips every line below it, and "Quiet only"
   does so if there's any noise at that moment. Drawn cards arrive once the card has resolved.
-- The copy room opens after every week but the last, with 8 prep as changed by that week's cards.
-  Retracing costs 1, copying 2 and binning 1. Prep that isn't spent is lost. Week 8 still shows prep.
-- A card can be binned while ten others remain.
+- Prep that isn't spent is lost. Week 8 still shows prep, though no copy room follows it.
 - A line is good or bad by itself, so "Next twice" is a good line even when it doubles a drawback.
   Each line that's marked × counts as one drawback, even if it's doubled or never reached.
 - Ink runs from 1 to 5. Each term prints the originals' lines up to a step lighter or darker, and
   never at 5, so any card can be bred down to just its good lines. Ink doesn't affect a line's
   strength, and a copy's lines are as dark as its parent's.
 - A card with one line makes a blank copy, which can be played or binned but not copied.
-- Jobs and sorts can be undone until the next week starts. Plays can't.
 - A+ needs all of the stars, A 85%, B 70%, C 55% and D 40%, for a subject and for the term alike.
-- Quitting mid-term, ending a lesson early and leaving prep unspent each need a y. Ctrl-C quits at once.
+- Ctrl-C quits at once, without asking.
 - A game key that's pressed with Alt or Ctrl does nothing, even where any key would do.
 - While the window is under 80 by 24 the game is hidden and takes no keys, though Ctrl-C still quits.
 - Any TERM that starts with "linux" counts as the Linux console, and gets no color whatever COLORTERM says.
-- A term isn't saved. "Another term" is the one with the next number.
+- "Another term" is the one with the next number.
 
 ### Under a notice
 - "More" and "less" apply each time that a teaching line happens. Noise eats into "2 more": in Book

@@ -1,22 +1,30 @@
 # Fading Purple Copies
 
-A deck-building solitaire for the terminal. You're a teacher with ten worksheets, a hand-cranked
+This is a deck-building solitaire for the terminal. You're a teacher with ten worksheets, a hand-cranked
 duplicator and eight weeks of goals to meet. The only way to gain cards is to copy your own, and
 every copy loses its faintest line. Retrace the good lines, breed away the bad ones, and see what
 the head teacher writes on your report card.
 
     ┌Class Play────┐      ┌Class Play────┐
     │3▄ Next twice │      │3▄ Next twice │    The number is the line's ink,
-    │2▂ Noise +1  ×│ ═══▷ │3▄ Reading +4 │    and × marks a drawback.
-    │3▄ Reading +4 │      │              │
+    │3▄ Noise +1  ×│ ═══▷ │4▆ Reading +4 │    and × marks a drawback.
+    │4▆ Reading +4 │      │              │
     └────────copy 2┘      └────────copy 3┘    Now it's the reading that happens twice.
 
-## Playing
-It needs a terminal of at least 80 by 24. The first screen gives the rules.
+## How to play
+The game needs a terminal of at least 80 by 24. Its first screen gives the rules, and any key closes it.
 
     stet build
     tmp/main             # a new term
     tmp/main --seed 7    # term no. 7, which always has the same inks, usual goals and offers
+
+Each week has a goal in Reading, Sums and Science, and each goal that you meet by Friday earns a star.
+A week has three lessons. Each deals you five cards, and has three periods to play them in. A card takes
+a period, and then its lines happen from top to bottom. Each point of noise takes 1 off every teaching line.
+
+Between weeks you visit the copy room with 8 prep, give or take what your cards did. Retracing a line
+makes it a step darker, and costs 1. Copying a card costs 2, and the copy loses the faintest line, or the
+lowest of them in a tie. Binning a card costs 1, as long as ten others remain.
 
 | Where | Keys |
 |-|-|
@@ -30,28 +38,36 @@ isn't saved, so that starts it from the beginning.
 
     That was term no. 7. Start it again with --seed 7.
 
-## Colors
-The game looks best in 256 colors or more. In 16, as with TERM=xterm, the chalkboard is black, and the
-Linux console gets no color at all. Nothing is told by color alone: the selected card has a double
-border, and the pen is the > and < around a line.
+### An example: breeding the drawbacks out of Class Play
+Run `tmp/main --seed 7`, and press these keys.
 
-In xterm's and the console's usual palettes, every letter, digit and × has a contrast of at least 3 to 1,
-or 2.5 for a line in ink 1. The game can't know any other 16-color theme, and may be hard to read in
-one. If so, set NO_COLOR to turn color off, as in `NO_COLOR=1 tmp/main`.
+| Keys | What happens |
+|-|-|
+| Space | The rules close. |
+| n y n y n y | You end week 1's three lessons early, and reach the copy room. |
+| ← ← | You select Class Play, which has three drawbacks. The pen is on Next twice. |
+| r | Next twice goes from ink 2 to ink 3, so it will outlast them. |
+| c → | You run off copy 1, which loses Period -1, and select it. |
+| c → | Copy 2 loses Sums -2, which is the lowest of three lines in ink 3. |
+| c → | Copy 3 loses Noise +1. It's the card in the picture above, and you have 1 prep left. |
 
-## Sorting the deck
+### Sorting the deck
 In the copy room, s brings the cards that still need work to the front. Blank sheets come first, and
 then the others by how many drawbacks they have, most first. Cards that tie keep their order. The first
-card is then selected, with the pen on its top line. If the deck is already in order, s just says so.
+card is then selected, with the pen on its top line. If the deck is already in order, s just says so,
+and leaves nothing more to undo.
 
 Sorting is free, keeps your choice of notice, and doesn't change what you're dealt. u takes it back as
 it does a job. The order lasts until you sort again, on later visits too: a copy lands just after its
 parent, and binning closes the gap. Another term starts in the usual order.
 
-## Staffroom notices
-Each copy room offers two notices for the coming week, and you may take one or neither. 1 or 2 takes
-that notice in place of the other, and the same key again drops it. That's free, and u doesn't undo
+### Staffroom notices
+Each copy room offers two different notices for the coming week, and starts with neither taken. 1 or 2
+takes that notice in place of the other, and the same key again drops it. That's free, and u doesn't undo
 it. Starting the week fixes your choice, and the notice's rules end with the week.
+
+The offers depend only on the term's number and the week. Every term offers all eight notices, and none
+comes two weeks running. Week 1 has no notice, and week 8 has neither Student Teacher nor Inspection.
 
 | Notice | For that week |
 |-|-|
@@ -67,108 +83,100 @@ it. Starting the week fixes your choice, and the notice's rules end with the wee
 "More" and "less" apply to teaching lines alone, and not to losses such as Reading -1. A notice's prep
 goes to the copy room after its week, and stars are judged against the goals as it changed them.
 
-## The best worksheet
+### The best worksheet
 The report card tries each card of your deck on a quiet class, with nothing taught and no notice. Of
 those that teach something, the best is the one that teaches most, less a point for each drawback. A tie
 goes to the one that comes first in the deck, as it would stand if you had never sorted it. If no card
 teaches anything, it says "No best worksheet".
 
+### Colors
+The game looks best in 256 colors or more. In 16, as with TERM=xterm, the chalkboard is black, and the
+Linux console gets no color at all. Nothing is told by color alone: the selected card has a double
+border, and the pen is the > and < around a line.
+
+In xterm's and the console's usual palettes, every letter, digit and × has a contrast of at least 3 to 1,
+or 2.5 for a line in ink 1. The game can't know any other 16-color theme, and may be hard to read in
+one. If so, set NO_COLOR to turn color off, as in `NO_COLOR=1 tmp/main`.
+
 ## What's proved
-- A copy has exactly its parent's lines, in order, minus the faintest, and a tie goes to the lowest
-  line. The card that joins the deck is the one that the rules previewed, and its parent is unchanged.
-- A card that's played spends its period, and then resolves the lines that it has, and no others, from
-  top to bottom. Each line starts where the one above left off, and one that's skipped does nothing.
-  The lines of a card with no drawbacks never set the class back. The totals that a whole card leaves
-  on the chalkboard, and that "Next twice" doubles any line but Draw 1, are only tested.
-- Each lesson has three periods and deals five cards, unless its notice says otherwise. The rest of the
-  deck is in the pile, and no card is left out, dealt twice or played twice.
-- Any card in the hand can be played while there's a period left. It's the one that leaves the hand,
-  and a card is drawn for each time that a Draw 1 happens, while the pile lasts.
-- A term starts with ten cards, and never has fewer. A move only changes the deck by copying, binning
-  or retracing the chosen card.
-- Retracing darkens the chosen line by one step, and changes no other.
-- A job in the copy room is done just when it's possible and there's prep for it, and is paid for
-  once. A move that's refused changes nothing.
-- The chalkboard carries over between a week's lessons, less a point of noise. Friday's prep goes to the
-  copy room, and Monday starts quiet, with nothing taught and 8 prep. Wet Play's noise and a
-  notice's prep are the only exceptions.
-- Which two notices are offered depends only on the term's number and the week. The two differ, a term
-  offers all eight, none comes two weeks running, and week 8 has neither Student Teacher nor Inspection.
-- Each visit starts with neither notice taken. 1 or 2 takes or drops one whatever the prep, and changes
-  nothing else in the term, nor what u can undo. u never changes the choice.
-- A week is played and recorded under just the notice that was taken when it started, and week 1 under
-  none. Each notice changes the lessons, goals and prep, and what a single line does, by the numbers in
-  the table above.
-- Moving on is never refused before the report card, and always brings it a step nearer.
-- A week is judged by the goals that the copy room gave for it, which only choosing a notice changes.
-  The stars count just the goals that were met at the end of Friday, and each grade is the best that
-  those stars are enough for.
-- The best worksheet is a card of the deck that teaches something, and there is one whenever the deck has
-  such a card. It's the one of them that teaches most, less a point for each drawback, or the first in a
-  tie. That goes by each card's totals, which are only tested.
-- The keys that play, retrace, copy and bin act on the selected card and line, which always exist
-  unless the hand is empty or the card is blank. Quitting mid-term by q, ending a lesson early and
-  leaving prep unspent each ask first, and happen just when the next key is y.
-- s puts blank sheets first and then the cards with the most drawbacks, keeps ties in order, and
-  selects the first card's top line. If the deck is in order, it moves nothing and adds nothing to undo.
-  It changes nothing in the term: no card, no prep, no notice and no shuffle.
-- Sorted or not, the copy room's row has each card of the deck just once. A job is done to the row's
-  selected card, a copy lands just after it, and the other cards keep their order. Apart from jobs,
-  only s, u and another term change the order, and another term starts in the usual one.
-- Undo puts the term, the order, the selection and the pen back just as they were before the last job
-  or sort, apart from the choice of notice, and can't reach outside this visit to the copy room.
+These are the rules in SPEC.md:
+- **Copying.** A copy has exactly its parent's lines, in order, minus the faintest, and a tie goes to the
+  lowest line.
+- **The preview.** The card that joins the deck is the one that the rules previewed, and its parent is
+  unchanged. Drawing the preview is only tested.
+- **Playing a card.** A card spends its period, and then resolves just the lines that it still has, from
+  top to bottom. A skipped line does nothing, and a card with no drawbacks has no line that sets the class
+  back. A whole card's totals, and that "Next twice" doubles any line but Draw 1, are only tested.
+
+These are proved too:
+- **Lessons.** Each has the cards and periods given above, and no card is left out, dealt twice or played
+  twice. Any card in the hand can be played while there's a period left, and each Draw 1 that happens
+  draws a card while the pile lasts.
+- **The copy room.** Only a job on the chosen card changes the deck, which never has fewer than ten cards.
+  Retracing darkens just the chosen line, by one step. A job is done just when it's possible and there's
+  prep for it, and is paid for once. A move that's refused changes nothing in the term.
+- **The weeks.** The chalkboard carries over between a week's lessons, less a point of noise. Friday's
+  prep goes to the copy room, and Monday starts afresh. You can always move on, and that always brings
+  the report card nearer.
+- **Notices.** They're offered and chosen as described above, and a week is played under just the one that
+  you took. Each changes the lessons, goals and prep, and what a single line does, as the table says.
+- **The report card.** The stars count just the goals that you were given and had met on Friday, and each
+  grade is the best that they're enough for. The best worksheet is chosen as described above, but from
+  each card's totals, which are only tested.
+- **Sorting and undo.** s lays out each card once, in the order described above, and changes no card, prep,
+  notice or shuffle. u puts the term, the order, the selection and the pen back as they were before the
+  last job or sort of this visit. It keeps your notice, and choosing one never changes what u can undo.
+- **The keys.** Sorted or not, those that play, retrace, copy and bin act on the selected card and line,
+  which exist unless the hand is empty or the card is blank. Quitting mid-term by q, ending a lesson early
+  and leaving prep unspent each ask first, and happen just when the next key is y or Y.
 
 The proofs start once a key has reached the game, and don't cover what the screen then shows. Nor do
 they show that the game never crashes or hangs. The code for the keys and the screens is proved never to
 look up a card or a line that isn't there, but that leaves out the rules that it calls, such as doing a
 job or marking the report card, and the terminal library.
 
-## What's checked as it runs
-That no tally overflows, that there's always a notice left to offer, and that undo can keep the choice
-of notice. If one failed, it would stop that key with a panic rather than give a wrong answer.
+Three things are checked as the game runs: that no tally overflows, that there's always a notice left to
+offer, and that undo can keep the choice of notice. If one failed, it would stop that key with a panic
+rather than give a wrong answer.
 
 ## What's only tested
-- The totals that a whole card leaves, doubled lines and all, how much Hush and the Period and Prep lines
-  do, and that a line changes no other tally. A plain model checks whole cards under each notice.
-- That a term with no notice taken is as it was before there were notices, against five recorded terms,
-  and that the offers vary from term to term.
-- Which lines count as drawbacks, and that a player who sorts gets the same deals and report card,
-  over a whole term, as one who does the same jobs without sorting.
-- The numbers in the tables: the prices of jobs, the weeks' goals, the grades' percentages and how
-  far the originals' inks vary. Also that a shuffle can put any card anywhere in the hand.
-- All of the drawing, which the tests read back from the screen as a player would:
-  - Each card has the lines, order, inks and × marks of the card that the rules hold.
-  - Enter does what the chalkboard and the forecast promised, over whole terms of random play, and
-    under each notice. Both say where a notice changes a card.
-  - The copy room's deck, preview, notes and ticked notice match a plain model after each key, and its
-    noticeboard matches Friday's chalkboard and the next Monday's, notice and all.
-  - The report card has the right stars, grades, large letter and remark for every total of stars, and
-    lists each week's notice. It shows the best worksheet, or says that there's none.
-  - The forecast says which lines are doubled or skipped, on every card that can be bred, and the
-    rules screen agrees with a term that's played.
-  - Each effect and each notice has its own explanation.
-- The contrast of each screen over random terms, on models of the Linux console and of xterm in 16, 256
-  and full color, and that NO_COLOR turns color off.
-- That leaving by q or Ctrl-C prints a number that starts the same term, and that a signal prints none.
-- Which keys reach the game: none while the window is too small, and none with Alt or Ctrl.
-- Where the selection goes after an arrow key or a move, the command line, and that whole terms of
-  random keys don't crash.
-- The balance. A simulated player who never copies, or copies blindly, usually gets a D, and one who
+- **What a whole card does.** A plain model checks its totals under each notice. That covers doubled
+  lines, how much Hush and the Period and Prep lines do, and that a line changes no other tally.
+- **The game's tables.** Tests check which lines are drawbacks, the prices of jobs, the weeks' goals, the
+  grades' percentages and how far the originals' inks vary.
+- **The deals.** A shuffle can put any card anywhere in the hand, the offers vary from term to term, and
+  sorting changes neither a whole term's deals nor its report card. Five recorded terms, which take no
+  notices, check that a numbered term stays as it always was.
+- **All of the drawing.** The tests read each screen back as a player would. They compare the cards, the
+  forecast, the report card and the pages of rules with what the game does, and the copy room with a plain
+  model after each key.
+- **The colors.** Contrast is measured on models of the Linux console and of xterm in 16, 256 and full
+  color. In 256 colors no word depends on the terminal's theme, and NO_COLOR turns color off. Nothing
+  checks other 16-color themes.
+- **The terminal.** Tests cover the command line, where the selection goes after an arrow key or a move,
+  and that whole terms of random keys don't crash. No key reaches the game with Alt or Ctrl, or while the
+  window is too small. q and Ctrl-C print a number that starts the same term, and a signal prints none.
+- **The balance.** A simulated player who never copies, or copies blindly, usually gets a D, and one who
   breeds cards while looking a single copy ahead usually gets a B. Neither takes notices, so nothing
   checks their balance.
-
-Nothing checks the colors in other 16-color themes.
 
 ## The code
 | In src/ | What it has |
 |-|-|
 | effect, card, worksheets | Lines, copying and retracing, and the ten originals |
 | board, lesson | Resolving a card, and playing a hand |
-| goals, term, refusal, report | The weeks, the moves and the grades |
-| notice, offers | The eight notices, and which two each week offers. Each one's rules are in the module that it changes |
+| usual_week, goals, term, refusal, report | The weeks, the moves and the grades |
+| notice, offers | The eight notices, a table for each rule that they change, and which two each week offers |
 | order | The order that the copy room lays the deck out in, and sorting it |
 | app | What each key does |
-| view, paint, classroom, copy_room, report_card, help, staffroom | The screens |
+| paint | Every color, and the drawing that the screens share |
+| view, classroom, copy_room, report_card, help, staffroom | The screens |
+| main | The command line and the terminal |
 
-A module's tests are beside it. player.tests has the helpers that type keys and read the screen, and
-contrast.tests has the models of how terminals show colors.
+A module's tests are beside it, and three files have the helpers that they share. player.tests types
+keys and reads the screen, samples.tests makes up cards, and contrast.tests models how terminals show
+colors. The scripts in test/ run the built program. NOTES.md has the rules that must always hold, and the
+finer ones that this page leaves out. To check a change, run these two commands.
+
+    stet prove --thorough
+    stet test --thorough --scripts

@@ -111,6 +111,24 @@ test "Up wraps around to the last line, which can be retraced to ink 5 and no fu
   expect refused.contains("That line is as dark as it gets.") and refused.contains("Prep left 5")
 }
 
+test "the example in README.md breeds the drawbacks out of Class Play" {
+  var state = term_7()
+  var screen = type_keys(edit state, "{left}{left}r")
+  for lost in ["Period -1", "Sums -2", "Noise +1"] {
+    expect screen.contains("The copy loses {lost}")
+    screen = type_keys(edit state, "c{right}")
+  }
+
+  expect screen.contains("Prep left 1")
+  expect [5, 6, 7, 8, 11].map(row => text_at(screen, 32, row, 32)) == [
+    "┌Class Play────┐╔Class Play════╗",
+    "│3▄ Next twice │>3▄ Next twice <",
+    "│3▄ Noise +1  ×│║4▆ Reading +4 ║",
+    "│4▆ Reading +4 │║              ║",
+    "└────────copy 2┘╚════════copy 3╝",
+  ]
+}
+
 // Pages along the whole deck and back to the selected card, which puts the pen on its top line.
 fn read_deck(edit state: App) -> List<Card> {
   size = state.game.deck.size
