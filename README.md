@@ -24,7 +24,8 @@ a period, and then its lines happen from top to bottom. Each point of noise take
 
 Between weeks you visit the copy room with 8 prep, give or take what your cards did. Retracing a line
 makes it a step darker, and costs 1. Copying a card costs 2, and the copy loses the faintest line, or the
-lowest of them in a tie. Binning a card costs 1, as long as ten others remain.
+lowest of them in a tie. Binning a card costs 1, as long as ten others remain. You can undo these jobs
+until the next week starts, but you can't undo a play.
 
 | Where | Keys |
 |-|-|
